@@ -1,0 +1,9 @@
+// Places on the grid, seen from above. x grows to the east, and y to the south.
+
+pub data Point { x: Int, y: Int }
+
+pub fn Point.plus(self, other: Point) -> Point { Point { x: @x + other.x, y: @y + other.y } }
+
+pub fn Point.minus(self, other: Point) -> Point { Point { x: @x - other.x, y: @y - other.y } }
+
+pub fn Point.times(self, factor: Int) -> Point { Point { x: @x * factor, y: @y * factor } }
