@@ -7,3 +7,10 @@ pub fn Point.plus(self, other: Point) -> Point { Point { x: @x + other.x, y: @y 
 pub fn Point.minus(self, other: Point) -> Point { Point { x: @x - other.x, y: @y - other.y } }
 
 pub fn Point.times(self, factor: Int) -> Point { Point { x: @x * factor, y: @y * factor } }
+
+pub table Direction | step: Point {
+  north             | Point { x: 0, y: -1 }
+  south             | Point { x: 0, y: 1 }
+  west              | Point { x: -1, y: 0 }
+  east              | Point { x: 1, y: 0 }
+}

@@ -1,0 +1,155 @@
+// The chair, and the moves that it can make.
+import ./grid { Direction, Point }
+import ./pose { Foot, Leg, Pose, has_footing, is_within_reach }
+import ./town { Ground, Town }
+
+pub type Chair { pub readonly pose: Pose }
+  // **Balance.** A pose that tips never becomes the chair's.
+  claim @pose.stands()
+  // **Reach.**
+  claim is_within_reach(@pose)
+
+pub type Move =
+  | lift(Leg)
+  | swing(Point)  // Moves the lifted foot through the air.
+  | place
+  | shift(Direction)  // Moves the seat, and leaves the feet where they are.
+
+pub type Refusal =
+  | leg_is_up
+  | no_leg_is_up
+  | out_of_reach(Leg)
+  | too_steep
+  | no_foothold(Ground)
+  | foothold_is_taken
+  | blocked(Ground)
+  | would_tip
+
+// `tips` has the pose in which the chair went over.
+pub type Outcome = stands(Chair) | tips(Pose) | refused(Refusal)
+
+// Stands a chair with its feet spread evenly around `seat`, if the ground allows that.
+pub fn Chair.standing_at(town: Town, seat: Point) -> Chair? {
+  claim if result is some(chair) { has_footing(chair.pose, town) }
+  claim if result is some(chair) { chair.pose.seat == seat and chair.pose.lifted is none }
+
+  feet = [
+    spread_foot(town, seat, :north_west),
+    spread_foot(town, seat, :north_east),
+    spread_foot(town, seat, :south_west),
+    spread_foot(town, seat, :south_east),
+  ]
+  pose = Pose { seat, feet }
+  if Leg.all.any(leg => footing_refusal(pose, town, leg, pose.foot(leg).cell) is not none) {
+    return none
+  }
+
+  if pose.stands() { Chair { pose } } else { none }
+}
+
+fn spread_foot(town: Town, seat: Point, leg: Leg) -> Foot {
+  cell = seat.plus(leg.corner.times(2))
+  Foot { cell, height: town.tile(cell).height }
+}
+
+// Returns what a move would do. The screen's forecast and the move itself both come from here.
+pub fn Chair.attempt(self, town: Town, move: Move) -> Outcome {
+  claim if has_footing(@pose, town) and result is :stands(next) { has_footing(next.pose, town) }
+
+  // Only a leg can tip the chair, and only if its weight is then outside its supports.
+  claim if result is :tips(fallen) { (move is :lift(_) | :place) and not fallen.stands() }
+
+  // Any leg can be lifted while all four are down, and no foot moves as it is.
+  claim if move is :lift(leg) and @pose.lifted is none {
+    match result {
+      :stands(next) => is_lift_of(@pose, leg, next.pose)
+      :tips(fallen) => is_lift_of(@pose, leg, fallen)
+      :refused(_) => false
+    }
+  }
+
+  pose = moved(@pose, town, move) catch reason { return :refused(reason) }
+  if pose.stands() { return :stands(Chair { pose }) }
+  if move is :lift(_) | :place { :tips(pose) } else { :refused(:would_tip) }
+}
+
+spec fn is_lift_of(before: Pose, leg: Leg, after: Pose) -> Bool {
+  after.lifted == some(leg) and after.seat == before.seat and after.feet == before.feet
+}
+
+fn moved(pose: Pose, town: Town, move: Move) -> Pose {
+  match move {
+    :lift(leg) => lifted(pose, leg)
+    :swing(cell) => swung(pose, town, cell)
+    :place => placed(pose, town)
+    :shift(direction) => shifted(pose, town, direction)
+  }
+}
+
+fn lifted(pose: Pose, leg: Leg) -> Pose {
+  if pose.lifted is not none { fail Refusal.leg_is_up }
+  Pose { ..pose, lifted: leg }
+}
+
+fn swung(take pose: Pose, town: Town, cell: Point) -> Pose {
+  leg = pose.lifted else fail Refusal.no_leg_is_up
+  if not pose.can_reach(leg, cell) { fail Refusal.out_of_reach(leg) }
+  if town.ground(cell).is_solid { fail Refusal.blocked(town.ground(cell)) }
+  pose.feet[Int(leg)].cell = cell
+  pose
+}
+
+fn placed(take pose: Pose, town: Town) -> Pose {
+  leg = pose.lifted else fail Refusal.no_leg_is_up
+  cell = pose.foot(leg).cell
+  if footing_refusal(pose, town, leg, cell) is some(reason) { fail reason }
+  pose.feet[Int(leg)].height = town.tile(cell).height
+  pose.lifted = none
+  pose
+}
+
+fn footing_refusal(pose: Pose, town: Town, leg: Leg, cell: Point) -> Refusal? {
+  tile = town.tile(cell)
+  if not tile.ground.holds_foot { return :no_foothold(tile.ground) }
+  if pose.is_taken(leg, cell) { return :foothold_is_taken }
+  if not pose.can_climb(leg, tile.height) { return :too_steep }
+  none
+}
+
+fn shifted(take pose: Pose, town: Town, direction: Direction) -> Pose {
+  if pose.lifted is not none { fail Refusal.leg_is_up }
+  pose.seat = pose.seat.plus(direction.step)
+  for cell in edge_cells(pose.seat, direction, 1) {
+    if town.ground(cell).is_solid { fail Refusal.blocked(town.ground(cell)) }
+  }
+
+  if Leg.all.first_where(leg => not pose.can_reach(leg, pose.foot(leg).cell)) is some(leg) {
+    fail Refusal.out_of_reach(leg)
+  }
+
+  pose
+}
+
+// Returns three cells in a row, parallel to one side of the seat and `distance` from its middle.
+fn edge_cells(seat: Point, side: Direction, distance: Int) -> [Point; 3] {
+  middle = seat.plus(side.step.times(distance))
+  along = Point { x: side.step.y, y: side.step.x }
+  [middle.minus(along), middle, middle.plus(along)]
+}
+
+// Returns the cells where the lifted foot could be placed, without tipping the chair.
+pub fn Chair.footholds(self, town: Town) -> List<Point> {
+  leg = @pose.lifted else return []
+  var cells = List<Point>()
+  for y in 0..=3 {
+    for x in 0..=3 {
+      cell = @pose.seat.plus(Point { x: x * leg.corner.x, y: y * leg.corner.y })
+      if @attempt(town, :swing(cell)) is :stands(over)
+          and over.attempt(town, :place) is :stands(_) {
+        cells.push(cell)
+      }
+    }
+  }
+
+  cells
+}

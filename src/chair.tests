@@ -1,0 +1,94 @@
+import ./town { Street }
+
+fn at(x: Int, y: Int) -> Point { Point { x, y } }
+
+fn town_of(plan: Str) -> Town { Town.new([Street { name: "Yard", plan }]) }
+
+// The chair starts with its seat over (3, 3), and its feet at 1 and 5.
+fn yard(levels: Str = "5555555") -> Town {
+  town_of(".......\n....,..\n.......\n.......\n.......\n.......\n.......\n{levels}")
+}
+
+// Returns the outcome of the last move. The chair has to stand after each of the others.
+fn outcome(town: Town, moves: [Move]) -> Outcome {
+  var last = Outcome.stands(Chair.standing_at(town, at(3, 3)) else panic("it can't stand there"))
+  for move in moves {
+    :stands(chair) = last else panic("an earlier move ended with {last}")
+    last = chair.attempt(town, move)
+  }
+
+  last
+}
+
+fn chair_after(town: Town, moves: [Move]) -> Chair {
+  :stands(chair) = outcome(town, moves) else panic("it doesn't stand")
+  chair
+}
+
+test "a leg can be lifted once the seat is shifted away from it, but not toward it" {
+  expect outcome(yard(), [:shift(:west), :lift(:north_east)]) is :stands(_)
+  expect outcome(yard(), [:shift(:west), :lift(:north_west)]) is :tips(_)
+}
+
+test "a step moves one foot, which takes the height of its new foothold" {
+  pose =
+    chair_after(yard("5555355"), [:shift(:west), :lift(:south_east), :swing(at(4, 4)), :place]).pose
+  expect pose.feet.map(foot => foot.cell) == [at(1, 1), at(5, 1), at(1, 5), at(4, 4)]
+  expect pose.foot(:south_east).height == 3 and pose.lifted is none
+}
+
+test "only one leg is up at a time, and the seat stays still while it is" {
+  move = each(Move.lift(:south_east), Move.shift(:east))
+  expect outcome(yard(), [:shift(:west), :lift(:north_east), move]) == :refused(:leg_is_up)
+  expect outcome(yard(), [each(Move.place, Move.swing(at(4, 4)))]) == :refused(:no_leg_is_up)
+}
+
+test "a foot can't swing beyond its reach, or across the middle of the seat" {
+  cell = each(at(6, 2), at(5, 0), at(1, 2), at(3, 4))
+  expect outcome(yard(), [:shift(:west), :lift(:north_east), :swing(cell)])
+    == :refused(:out_of_reach(:north_east))
+}
+
+test "the seat can't shift out of a leg's reach" {
+  expect outcome(yard(), [:shift(:west), :shift(:south)]) == :refused(:out_of_reach(:north_east))
+}
+
+test "a foot can't be placed in a gap" {
+  expect outcome(yard(), [:shift(:west), :lift(:north_east), :swing(at(4, 1)), :place])
+    == :refused(:no_foothold(:gap))
+}
+
+test "a foot can't be placed on another foot" {
+  moves: List<Move> = [
+    :shift(:west),
+    :lift(:south_east),
+    :swing(at(5, 3)),
+    :place,
+    :lift(:north_east),
+    :swing(at(5, 3)),
+    :place,
+  ]
+  expect outcome(yard(), moves) == :refused(:foothold_is_taken)
+}
+
+test "feet can differ in height by two stairs, and no more" {
+  moves: List<Move> = [:shift(:west), :lift(:south_east), :swing(at(4, 4)), :place]
+  expect outcome(yard(each("5555155", "5555955")), moves) is :stands(_)
+  expect outcome(yard(each("5555055", "5555a55")), moves) == :refused(:too_steep)
+}
+
+test "neither the seat nor a foot passes through a wall" {
+  town = town_of(".......\n...#...\n.......\n.......\n.......\n.......\n.......\n5555555")
+  expect outcome(town, [:shift(:north)]) == :refused(:blocked(:wall))
+  expect outcome(town, [:shift(:west), :lift(:north_east), :swing(at(3, 1))])
+    == :refused(:blocked(:wall))
+}
+
+test "the footholds are the cells in reach that hold a foot" {
+  footholds = chair_after(yard(), [:shift(:west), :lift(:north_east)]).footholds(yard())
+  expect footholds.size == 14 and footholds.has(at(5, 1)) and not footholds.has(at(4, 1))
+}
+
+test "a chair can't start with a foot in a gap" {
+  expect Chair.standing_at(yard(), at(2, 3)) is none
+}

@@ -1,0 +1,71 @@
+// Where each part of the chair is. A Pose needn't be one that the chair could hold: see chair.stet.
+import ./balance
+import ./grid { Point }
+import ./town { Town }
+
+// The seat is three cells square, and `corner` is where a leg joins it, from the seat's middle.
+pub table Leg | corner: Point {
+  north_west  | Point { x: -1, y: -1 }
+  north_east  | Point { x: 1, y: -1 }
+  south_west  | Point { x: -1, y: 1 }
+  south_east  | Point { x: 1, y: 1 }
+}
+
+// A foot can be a knight's move from its corner of the seat.
+const reach_squared = 5
+
+// The most that two feet can differ in height. A curb or a stair is 2.
+const max_climb = 4
+
+// A lifted foot's `cell` is the one that it hovers over, and its `height` is the one that it left.
+pub data Foot { cell: Point, height: Int }
+
+pub data Pose { seat: Point, feet: [Foot; 4], lifted: Leg? = none }
+
+pub fn Pose.foot(self, leg: Leg) -> Foot { @feet[Int(leg)] }
+
+// A leg can't cross the middle of the seat either, so legs never tangle.
+pub fn Pose.can_reach(self, leg: Leg, cell: Point) -> Bool {
+  from_middle = cell.minus(@seat)
+  from_corner = from_middle.minus(leg.corner)
+  from_middle.x * leg.corner.x >= 0
+    and from_middle.y * leg.corner.y >= 0
+    and from_corner.x * from_corner.x + from_corner.y * from_corner.y <= reach_squared
+}
+
+pub fn Pose.can_climb(self, leg: Leg, height: Int) -> Bool {
+  Leg.all.all(other => other == leg or (@foot(other).height - height).abs() <= max_climb)
+}
+
+pub fn Pose.is_taken(self, leg: Leg, cell: Point) -> Bool {
+  Leg.all.any(other => other != leg and @foot(other).cell == cell)
+}
+
+pub fn Pose.supports(self) -> List<Point> {
+  Leg.all.filter(leg => @lifted != some(leg)).map(leg => @foot(leg).cell)
+}
+
+pub fn Pose.stands(self) -> Bool { balance.is_supported(@seat, @supports()) }
+
+// The rule of reach, in plain numbers.
+pub spec fn is_within_reach(pose: Pose) -> Bool {
+  every leg: Leg {
+    spec x = pose.feet[Int(leg)].cell.x - pose.seat.x - leg.corner.x
+    spec y = pose.feet[Int(leg)].cell.y - pose.seat.y - leg.corner.y
+    x * x + y * y <= 5
+      and every other in pose.feet { other.height - pose.feet[Int(leg)].height <= 4 }
+  }
+}
+
+// Every foot that's down has a foothold to itself, and is at that foothold's height.
+pub spec fn has_footing(pose: Pose, town: Town) -> Bool {
+  every leg: Leg {
+    if pose.lifted != some(leg) {
+      town.ground(pose.foot(leg).cell).holds_foot
+        and town.tile(pose.foot(leg).cell).height == pose.foot(leg).height
+        and every other: Leg {
+          other == leg or pose.lifted == some(other) or pose.foot(other).cell != pose.foot(leg).cell
+        }
+    }
+  }
+}
