@@ -1,6 +1,6 @@
 // The chair, and the moves that it can make.
 import ./grid { Direction, Point }
-import ./pose { Foot, Leg, Pose, has_footing, is_within_reach }
+import ./pose { Foot, Leg, Pose, cat_slid, has_footing, is_within_reach }
 import ./town { Ground, Town }
 
 pub type Chair { pub readonly pose: Pose }
@@ -68,9 +68,17 @@ pub fn Chair.attempt(self, town: Town, move: Move) -> Outcome {
     }
   }
 
-  pose = moved(@pose, town, move) catch reason { return :refused(reason) }
+  // The cat slides whenever a leg is lifted or placed, and at no other time.
+  claim if result is :tips(fallen) { cat_slid(@pose, fallen) }
+  claim if result is :stands(next) {
+    if move is :lift(_) | :place { cat_slid(@pose, next.pose) } else { next.pose.cat == @pose.cat }
+  }
+
+  var pose = moved(@pose, town, move) catch reason { return :refused(reason) }
+  jolts = move is :lift(_) | :place
+  if jolts { pose.cat = pose.cat.slid(pose.tilt()) }
   if pose.stands() { return :stands(Chair { pose }) }
-  if move is :lift(_) | :place { :tips(pose) } else { :refused(:would_tip) }
+  if jolts { :tips(pose) } else { :refused(:would_tip) }
 }
 
 spec fn is_lift_of(before: Pose, leg: Leg, after: Pose) -> Bool {

@@ -1,3 +1,5 @@
+import arrays
+import ./cat { Cat }
 import ./town { Street }
 
 fn at(x: Int, y: Int) -> Point { Point { x, y } }
@@ -91,4 +93,29 @@ test "the footholds are the cells in reach that hold a foot" {
 
 test "a chair can't start with a foot in a gap" {
   expect Chair.standing_at(yard(), at(2, 3)) is none
+}
+
+test "on level ground, the cat slides toward the lifted leg, and stays there when it's placed" {
+  moves: List<Move> = [:shift(:west), :lift(:north_east)]
+  expect chair_after(yard(), moves).pose.cat == Cat { x: 1, y: -1 }
+  expect chair_after(yard(), moves + [:place]).pose.cat == Cat { x: 1, y: -1 }
+}
+
+test "a curb tilts the seat more than a lifted leg does" {
+  expect chair_after(yard("3335555"), [:shift(:west), :lift(:north_east)]).pose.cat
+    == Cat { x: -1, y: -1 }
+}
+
+test "the cat's slide tips a chair that would have balanced on the line between two feet" {
+  :tips(fallen) = outcome(yard(), [:lift(each(Leg.all))]) else panic("it didn't tip")
+  expect Pose { ..fallen, cat: Cat {} }.stands()
+}
+
+test "the seat won't shift so far that the cat's weight is outside the feet" {
+  feet = [at(1, 1), at(3, 1), at(1, 5), at(3, 5)]
+  pose = Pose { seat: at(2, 3), feet: arrays.map(feet, cell => Foot { cell, height: 5 }) }
+  expect Chair { pose }.attempt(yard(), :shift(:east)) is :stands(_)
+
+  lopsided = Chair { pose: Pose { ..pose, cat: Cat { x: 1 } } }
+  expect lopsided.attempt(yard(), :shift(:east)) == :refused(:would_tip)
 }

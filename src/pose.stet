@@ -1,5 +1,6 @@
 // Where each part of the chair is. A Pose needn't be one that the chair could hold: see chair.stet.
 import ./balance
+import ./cat { Cat, Tilt, slides_along }
 import ./grid { Point }
 import ./town { Town }
 
@@ -17,10 +18,13 @@ const reach_squared = 5
 // The most that two feet can differ in height. A curb or a stair is 2.
 const max_climb = 4
 
+// How far a corner of the seat sinks when its leg is lifted.
+const sag = 1
+
 // A lifted foot's `cell` is the one that it hovers over, and its `height` is the one that it left.
 pub data Foot { cell: Point, height: Int }
 
-pub data Pose { seat: Point, feet: [Foot; 4], lifted: Leg? = none }
+pub data Pose { seat: Point, feet: [Foot; 4], lifted: Leg? = none, cat: Cat = Cat {} }
 
 pub fn Pose.foot(self, leg: Leg) -> Foot { @feet[Int(leg)] }
 
@@ -45,7 +49,49 @@ pub fn Pose.supports(self) -> List<Point> {
   Leg.all.filter(leg => @lifted != some(leg)).map(leg => @foot(leg).cell)
 }
 
-pub fn Pose.stands(self) -> Bool { balance.is_supported(@seat, @supports()) }
+pub fn Pose.tilt(self) -> Tilt {
+  (north_west, north_east) = (@corner_height(:north_west), @corner_height(:north_east))
+  (south_west, south_east) = (@corner_height(:south_west), @corner_height(:south_east))
+  Tilt {
+    east: north_east + south_east - north_west - south_west,
+    south: south_west + south_east - north_west - north_east,
+  }
+}
+
+fn Pose.corner_height(self, leg: Leg) -> Int {
+  @foot(leg).height - if @lifted == some(leg) { sag } else { 0 }
+}
+
+// The cat weighs as much as the chair, so together they bear down halfway between the cat and the
+// middle of the seat. This is that point, in half cells.
+pub fn Pose.weight(self) -> Point { @seat.times(2).plus(@cat.offset()) }
+
+// Whether the supports would hold a weight at this point, which is in half cells.
+pub fn Pose.holds(self, weight: Point) -> Bool {
+  balance.is_supported(weight, @supports().map(cell => cell.times(2)))
+}
+
+pub fn Pose.stands(self) -> Bool { @holds(@weight()) }
+
+// The rule of the cat, in plain numbers: `after` has it one cell nearer to each lower side.
+pub spec fn cat_slid(before: Pose, after: Pose) -> Bool {
+  slides_along(
+    before.cat.x,
+    side(after, :north_east, :south_east) - side(after, :north_west, :south_west),
+    after.cat.x,
+  )
+    and slides_along(
+      before.cat.y,
+      side(after, :south_west, :south_east) - side(after, :north_west, :north_east),
+      after.cat.y,
+    )
+}
+
+spec fn side(pose: Pose, a: Leg, b: Leg) -> Int {
+  pose.feet[Int(a)].height
+    + pose.feet[Int(b)].height
+    - if pose.lifted == some(a) or pose.lifted == some(b) { 1 } else { 0 }
+}
 
 // The rule of reach, in plain numbers.
 pub spec fn is_within_reach(pose: Pose) -> Bool {
