@@ -1,6 +1,6 @@
 // The chair, and the moves that it can make.
 import ./grid { Direction, Point }
-import ./pose { Foot, Leg, Pose, cat_slid, has_footing, is_within_reach }
+import ./pose { Foot, Leg, Pose, cat_slid, has_footing, has_real_brace, is_within_reach }
 import ./town { Ground, Town }
 
 pub type Chair { pub readonly pose: Pose }
@@ -14,6 +14,8 @@ pub type Move =
   | swing(Point)  // Moves the lifted foot through the air.
   | place
   | shift(Direction)  // Moves the seat, and leaves the feet where they are.
+  | lean              // Leans on a wall, or stops leaning.
+  | hook              // Hooks the nearest railing, or lets go of it.
 
 pub type Refusal =
   | leg_is_up
@@ -23,6 +25,8 @@ pub type Refusal =
   | no_foothold(Ground)
   | foothold_is_taken
   | blocked(Ground)
+  | no_wall
+  | no_railing
   | would_tip
 
 // `tips` has the pose in which the chair went over.
@@ -30,7 +34,7 @@ pub type Outcome = stands(Chair) | tips(Pose) | refused(Refusal)
 
 // Stands a chair with its feet spread evenly around `seat`, if the ground allows that.
 pub fn Chair.standing_at(town: Town, seat: Point) -> Chair? {
-  claim if result is some(chair) { has_footing(chair.pose, town) }
+  claim if result is some(chair) { has_footing(chair.pose, town) and chair.pose.brace is none }
   claim if result is some(chair) { chair.pose.seat == seat and chair.pose.lifted is none }
 
   feet = [
@@ -55,6 +59,9 @@ fn spread_foot(town: Town, seat: Point, leg: Leg) -> Foot {
 // Returns what a move would do. The screen's forecast and the move itself both come from here.
 pub fn Chair.attempt(self, town: Town, move: Move) -> Outcome {
   claim if has_footing(@pose, town) and result is :stands(next) { has_footing(next.pose, town) }
+  claim if has_real_brace(@pose, town) and result is :stands(next) {
+    has_real_brace(next.pose, town)
+  }
 
   // Only a leg can tip the chair, and only if its weight is then outside its supports.
   claim if result is :tips(fallen) { (move is :lift(_) | :place) and not fallen.stands() }
@@ -91,6 +98,8 @@ fn moved(pose: Pose, town: Town, move: Move) -> Pose {
     :swing(cell) => swung(pose, town, cell)
     :place => placed(pose, town)
     :shift(direction) => shifted(pose, town, direction)
+    :lean => leaned(pose, town)
+    :hook => hooked(pose, town)
   }
 }
 
@@ -127,7 +136,7 @@ fn footing_refusal(pose: Pose, town: Town, leg: Leg, cell: Point) -> Refusal? {
 fn shifted(take pose: Pose, town: Town, direction: Direction) -> Pose {
   if pose.lifted is not none { fail Refusal.leg_is_up }
   pose.seat = pose.seat.plus(direction.step)
-  for cell in edge_cells(pose.seat, direction, 1) {
+  for cell in pose.cells_along(direction, 1) {
     if town.ground(cell).is_solid { fail Refusal.blocked(town.ground(cell)) }
   }
 
@@ -135,29 +144,28 @@ fn shifted(take pose: Pose, town: Town, direction: Direction) -> Pose {
     fail Refusal.out_of_reach(leg)
   }
 
+  if pose.brace is some(brace) and not pose.can_brace(town, brace) { pose.brace = none }
   pose
 }
 
-// Returns three cells in a row, parallel to one side of the seat and `distance` from its middle.
-fn edge_cells(seat: Point, side: Direction, distance: Int) -> [Point; 3] {
-  middle = seat.plus(side.step.times(distance))
-  along = Point { x: side.step.y, y: side.step.x }
-  [middle.minus(along), middle, middle.plus(along)]
+fn leaned(pose: Pose, town: Town) -> Pose {
+  if pose.lifted is not none { fail Refusal.leg_is_up }
+  if pose.brace is some(:lean(_)) { return Pose { ..pose, brace: none } }
+  wall = pose.wall_beside(town) else fail Refusal.no_wall
+  Pose { ..pose, brace: wall }
+}
+
+fn hooked(pose: Pose, town: Town) -> Pose {
+  if pose.lifted is not none { fail Refusal.leg_is_up }
+  if pose.brace is some(:hook(_)) { return Pose { ..pose, brace: none } }
+  railing = pose.nearest_railing(town) else fail Refusal.no_railing
+  Pose { ..pose, brace: railing }
 }
 
 // Returns the cells where the lifted foot could be placed, without tipping the chair.
 pub fn Chair.footholds(self, town: Town) -> List<Point> {
-  leg = @pose.lifted else return []
-  var cells = List<Point>()
-  for y in 0..=3 {
-    for x in 0..=3 {
-      cell = @pose.seat.plus(Point { x: x * leg.corner.x, y: y * leg.corner.y })
-      if @attempt(town, :swing(cell)) is :stands(over)
-          and over.attempt(town, :place) is :stands(_) {
-        cells.push(cell)
-      }
-    }
-  }
-
-  cells
+  @pose.seat.square_around(3).filter(
+    cell => @attempt(town, :swing(cell)) is :stands(over)
+      and over.attempt(town, :place) is :stands(_)
+  )
 }

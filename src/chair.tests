@@ -119,3 +119,45 @@ test "the seat won't shift so far that the cat's weight is outside the feet" {
   lopsided = Chair { pose: Pose { ..pose, cat: Cat { x: 1 } } }
   expect lopsided.attempt(yard(), :shift(:east)) == :refused(:would_tip)
 }
+
+// `far` and `near` are the two rows to the north of the seat.
+fn yard_with(far: Str, near: Str) -> Town {
+  town_of("{far}\n{near}\n.......\n.......\n.......\n.......\n.......\n5555555")
+}
+
+test "a wall holds the chair up on its own side, and not on the other" {
+  town = yard_with(".......", "..###..")
+  expect outcome(town, [:lean, :lift(each(Leg.north_west, Leg.north_east))]) is :stands(_)
+  expect outcome(town, [:lean, :lift(each(Leg.south_west, Leg.south_east))]) is :tips(_)
+  expect outcome(town, [:lean, :lean, :lift(:north_east)]) is :tips(_)
+}
+
+test "a lean needs wall along the whole side of the seat" {
+  town = yard_with("#######", each(".......", "..##...", "..---.."))
+  expect outcome(town, [:lean]) == :refused(:no_wall)
+}
+
+test "a lean ends when the seat leaves the wall" {
+  moves: List<Move> = [:lean, :shift(each(Direction.south, Direction.east))]
+  expect chair_after(yard_with(".......", "..###.."), moves).pose.brace is none
+}
+
+test "a hook takes the nearest cell of a railing, and holds the chair up" {
+  town = yard_with("-------", ".......")
+  expect chair_after(town, [:hook]).pose.brace == some(:hook(at(3, 0)))
+  expect outcome(town, [:hook, :lift(:north_east)]) is :stands(_)
+  expect outcome(town, [:hook, :hook, :lift(:north_east)]) is :tips(_)
+}
+
+test "a hook stays where it is as the seat shifts, until it's out of reach" {
+  town = yard_with("-------", ".......")
+  expect chair_after(town, [:hook, :shift(:east)]).pose.brace == some(:hook(at(3, 0)))
+  expect chair_after(town, [:hook, :shift(:south)]).pose.brace is none
+  expect outcome(town, [:shift(:south), :hook]) == :refused(:no_railing)
+}
+
+test "the chair won't let go of what's keeping it up" {
+  feet = arrays.map([at(1, 3), at(5, 3), at(1, 5), at(5, 5)], cell => Foot { cell, height: 5 })
+  pose = Pose { seat: at(3, 3), feet, cat: Cat { y: -1 }, brace: :lean(:north) }
+  expect Chair { pose }.attempt(yard_with(".......", "#######"), :lean) == :refused(:would_tip)
+}

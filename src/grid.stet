@@ -8,6 +8,18 @@ pub fn Point.minus(self, other: Point) -> Point { Point { x: @x - other.x, y: @y
 
 pub fn Point.times(self, factor: Int) -> Point { Point { x: @x * factor, y: @y * factor } }
 
+pub fn Point.length_squared(self) -> Int { @x * @x + @y * @y }
+
+// Returns the points that are at most `radius` away on each axis, row by row.
+pub fn Point.square_around(self, radius: Int) -> List<Point> {
+  var points = List<Point>()
+  for y in -radius..=radius {
+    for x in -radius..=radius { points.push(@plus(Point { x, y })) }
+  }
+
+  points
+}
+
 pub table Direction | step: Point {
   north             | Point { x: 0, y: -1 }
   south             | Point { x: 0, y: 1 }

@@ -1,7 +1,7 @@
 // Where each part of the chair is. A Pose needn't be one that the chair could hold: see chair.stet.
 import ./balance
 import ./cat { Cat, Tilt, slides_along }
-import ./grid { Point }
+import ./grid { Direction, Point }
 import ./town { Town }
 
 // The seat is three cells square, and `corner` is where a leg joins it, from the seat's middle.
@@ -18,23 +18,34 @@ const reach_squared = 5
 // The most that two feet can differ in height. A curb or a stair is 2.
 const max_climb = 4
 
+// The chair's back can hook a railing three cells from the middle of the seat, and one along.
+const hook_reach_squared = 10
+
 // How far a corner of the seat sinks when its leg is lifted.
 const sag = 1
 
 // A lifted foot's `cell` is the one that it hovers over, and its `height` is the one that it left.
 pub data Foot { cell: Point, height: Int }
 
-pub data Pose { seat: Point, feet: [Foot; 4], lifted: Leg? = none, cat: Cat = Cat {} }
+// A lean is against whatever wall is beside the seat, but a hook stays on one cell of a railing.
+pub type Brace = lean(Direction) | hook(Point)
+
+pub data Pose {
+  seat: Point,
+  feet: [Foot; 4],
+  lifted: Leg? = none,
+  cat: Cat = Cat {},
+  brace: Brace? = none,
+}
 
 pub fn Pose.foot(self, leg: Leg) -> Foot { @feet[Int(leg)] }
 
 // A leg can't cross the middle of the seat either, so legs never tangle.
 pub fn Pose.can_reach(self, leg: Leg, cell: Point) -> Bool {
   from_middle = cell.minus(@seat)
-  from_corner = from_middle.minus(leg.corner)
   from_middle.x * leg.corner.x >= 0
     and from_middle.y * leg.corner.y >= 0
-    and from_corner.x * from_corner.x + from_corner.y * from_corner.y <= reach_squared
+    and from_middle.minus(leg.corner).length_squared() <= reach_squared
 }
 
 pub fn Pose.can_climb(self, leg: Leg, height: Int) -> Bool {
@@ -45,8 +56,66 @@ pub fn Pose.is_taken(self, leg: Leg, cell: Point) -> Bool {
   Leg.all.any(other => other != leg and @foot(other).cell == cell)
 }
 
+// Returns three cells in a row, parallel to one side of the seat and `distance` from its middle.
+pub fn Pose.cells_along(self, side: Direction, distance: Int) -> [Point; 3] {
+  middle = @seat.plus(side.step.times(distance))
+  along = Point { x: side.step.y, y: side.step.x }
+  [middle.minus(along), middle, middle.plus(along)]
+}
+
+pub fn Pose.can_brace(self, town: Town, brace: Brace) -> Bool {
+  match brace {
+    :lean(side) => @cells_along(side, 2).all(cell => town.ground(cell) is :wall)
+    :hook(cell) =>
+      town.ground(cell) is :railing and cell.minus(@seat).length_squared() <= hook_reach_squared
+  }
+}
+
+pub fn Pose.wall_beside(self, town: Town) -> Brace? {
+  side = try Direction.all.first_where(each => @can_brace(town, :lean(each)))
+  :lean(side)
+}
+
+pub fn Pose.nearest_railing(self, town: Town) -> Brace? {
+  within_reach = @seat.square_around(3).filter(cell => @can_brace(town, :hook(cell)))
+  :hook(try within_reach.min_by(cell => cell.minus(@seat).length_squared()))
+}
+
+// Returns the cells where a wall or a railing holds the chair up.
+pub fn Pose.braced_cells(self) -> List<Point> {
+  match @brace {
+    none => []
+    some(:lean(side)) => copy @cells_along(side, 2)[..]
+    some(:hook(cell)) => [cell]
+  }
+}
+
 pub fn Pose.supports(self) -> List<Point> {
-  Leg.all.filter(leg => @lifted != some(leg)).map(leg => @foot(leg).cell)
+  claim every cell: Point { result.has(cell) == is_support(self, cell) }
+
+  var cells = @braced_cells()
+  for leg in Leg.all {
+    if @lifted != some(leg) { cells.push(@foot(leg).cell) }
+  }
+
+  cells
+}
+
+// The supports are the feet that are down, the wall along the seat's side, and the hook.
+spec fn is_support(pose: Pose, cell: Point) -> Bool {
+  spec x = cell.x - pose.seat.x
+  spec y = cell.y - pose.seat.y
+  (any leg: Leg {
+    pose.lifted != some(leg) and pose.feet[Int(leg)].cell == cell
+  })
+    or match pose.brace {
+      none => false
+      some(:lean(:north)) => y == -2 and -1 <= x <= 1
+      some(:lean(:south)) => y == 2 and -1 <= x <= 1
+      some(:lean(:west)) => x == -2 and -1 <= y <= 1
+      some(:lean(:east)) => x == 2 and -1 <= y <= 1
+      some(:hook(hooked)) => cell == hooked
+    }
 }
 
 pub fn Pose.tilt(self) -> Tilt {
@@ -112,6 +181,19 @@ pub spec fn has_footing(pose: Pose, town: Town) -> Bool {
         and every other: Leg {
           other == leg or pose.lifted == some(other) or pose.foot(other).cell != pose.foot(leg).cell
         }
+    }
+  }
+}
+
+// What the chair leans on is a wall, and what it hooks is a railing within reach.
+pub spec fn has_real_brace(pose: Pose, town: Town) -> Bool {
+  match pose.brace {
+    none => true
+    some(:lean(side)) => every cell in pose.cells_along(side, 2) { town.ground(cell) is :wall }
+    some(:hook(cell)) => {
+      spec x = cell.x - pose.seat.x
+      spec y = cell.y - pose.seat.y
+      town.ground(cell) is :railing and x * x + y * y <= 10
     }
   }
 }
