@@ -1,0 +1,130 @@
+// One night out: the clock, the way to the sea and back, and what a fall costs.
+import ./chair { Chair, Move, Outcome }
+import ./pose { Leg, Pose, has_footing, has_real_brace }
+import ./town { Town }
+
+// Minutes from midnight to closing time, and from then to opening time.
+const closing_time = 23 * 60
+pub const night_minutes = 8 * 60
+
+pub const fall_minutes = 15
+
+pub type Phase = outward | homeward | home | late
+
+// What taking back a step restores. The clock isn't part of it.
+data Stance { chair: Chair, has_seen_sea: Bool }
+
+pub type Night {
+  pub readonly town: Town,
+  pub readonly chair: Chair,
+  pub readonly has_seen_sea: Bool = false,
+  pub readonly minutes: Size = 0,
+  pub readonly falls: Size = 0,
+  // The stance before each lift.
+  past: List<Stance> = [],
+}
+  // **Footing.**
+  claim is_grounded(@chair.pose, @town)
+  claim every stance in @past { is_grounded(stance.chair.pose, @town) }
+
+spec fn is_grounded(pose: Pose, town: Town) -> Bool {
+  has_footing(pose, town) and has_real_brace(pose, town)
+}
+
+pub fn Night.new(take town: Town) -> Night {
+  claim result.minutes == 0 and not result.has_seen_sea
+
+  chair = Chair.standing_at(town, town.home()) else panic("there's no room under the table")
+  Night { town, chair }
+}
+
+pub fn Night.phase(self) -> Phase {
+  // **Opening time.**
+  claim (result is :home)
+    == (@has_seen_sea
+      and @town.ground(@chair.pose.seat) is :under_table
+      and @chair.pose.lifted is none
+      and @minutes <= 480)
+  claim (result is :home | :late) or @minutes < 480
+  claim if result is :late { @minutes >= 480 }
+
+  if @has_seen_sea and is_under_table(@chair.pose, @town) and @minutes <= night_minutes {
+    return :home
+  }
+
+  if @minutes >= night_minutes { return :late }
+  if @has_seen_sea { :homeward } else { :outward }
+}
+
+pub fn Night.is_over(self) -> Bool { @phase() is :home | :late }
+
+pub fn is_under_table(pose: Pose, town: Town) -> Bool {
+  pose.lifted is none and town.ground(pose.seat) is :under_table
+}
+
+pub fn is_paddling(pose: Pose, town: Town) -> Bool {
+  Leg.all.any(leg => pose.lifted != some(leg) and town.ground(pose.foot(leg).cell) is :surf)
+}
+
+pub fn Night.forecast(self, move: Move) -> Outcome { @chair.attempt(@town, move) }
+
+// Makes a move. After a fall, the chair picks itself up as it was before that move.
+pub fn Night.play(edit self, move: Move) -> Outcome {
+  require not @is_over()
+
+  // **No surprises.**
+  claim result == (old self).forecast(move)
+  claim @chair == if result is :stands(next) { next } else { old @chair }
+  claim @falls == old @falls + if result is :tips(_) { 1 } else { 0 }
+
+  claim @minutes >= old @minutes and @town == old @town
+  claim if result is :refused(_) { self == old self }
+  claim @has_seen_sea
+    == (old @has_seen_sea
+      or (result is :stands(_) and any leg: Leg {
+        @chair.pose.lifted != some(leg) and @town.ground(@chair.pose.foot(leg).cell) is :surf
+      }))
+
+  outcome = @forecast(move)
+  match outcome {
+    :stands(next) => {
+      if move is :lift(_) {
+        @past.push(Stance { chair: @chair, has_seen_sea: @has_seen_sea })
+      }
+
+      @chair = next
+      @minutes += minutes_for(move)
+      if is_paddling(next.pose, @town) { @has_seen_sea = true }
+    }
+    :tips(_) => {
+      @falls += 1
+      @minutes += fall_minutes
+    }
+    :refused(_) => {}
+  }
+
+  outcome
+}
+
+pub table minutes_for(move: Move) -> Size {
+  :place or :lean or :hook           => 1
+  :lift(_) or :swing(_) or :shift(_) => 0
+}
+
+// Returns to the stance before the last lift, or returns false if there was none. The time isn't
+// given back.
+pub fn Night.take_back(edit self) -> Bool {
+  require not @is_over()
+
+  claim @minutes == old @minutes and @town == old @town
+
+  stance = @past.pop() else return false
+  (@chair, @has_seen_sea) = (stance.chair, stance.has_seen_sea)
+  true
+}
+
+// Returns the time on the town's clock, as in "23:05".
+pub fn time_after(minutes: Size) -> Text {
+  time = closing_time + minutes
+  "{(time / 60 % 24).zero_pad(2)}:{(time % 60).zero_pad(2)}"
+}

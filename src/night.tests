@@ -1,0 +1,53 @@
+import ./grid { Point }
+import ./town { Street }
+
+// The seat starts at (3, 3), and the sea is one step from the north-east foot.
+fn by_the_sea() -> Night {
+  plan = ".......\n.......\n.....w.\n...T...\n.......\n.......\n.......\n0000000"
+  Night.new(Town.new([Street { name: "Quay", plan }]))
+}
+
+fn Night.play_all(edit self, moves: [Move]) {
+  for move in moves { expect @play(move) is :stands(_) }
+}
+
+const over_the_surf: List<Move> = [:shift(:west), :lift(:north_east), :swing(Point { x: 5, y: 2 })]
+
+test "the chair has to put a foot in the sea, and then get under the table" {
+  var night = by_the_sea()
+  night.play_all(over_the_surf)
+  expect night.phase() == :outward
+  night.play_all([:place])
+  expect night.phase() == :homeward
+  night.play_all([:shift(:east)])
+  expect night.phase() == :home and night.minutes == 1
+}
+
+test "home at opening time is in time, and a minute later isn't" {
+  var night = by_the_sea()
+  night.play_all(over_the_surf + [:place, :shift(:east)])
+  expect Night { ..night, minutes: 480 }.phase() == :home
+  expect Night { ..night, minutes: 481 }.phase() == :late
+}
+
+test "a chair that never leaves the table hasn't won" {
+  expect Night { ..by_the_sea(), minutes: 479 }.phase() == :outward
+  expect Night { ..by_the_sea(), minutes: 480 }.phase() == :late
+}
+
+test "a fall costs a quarter of an hour, and leaves the chair as it was" {
+  var night = by_the_sea()
+  expect night.play(:lift(:north_east)) is :tips(_)
+  expect night.minutes == 15 and night.falls == 1 and night.chair == by_the_sea().chair
+}
+
+test "taking back a step forgets the sea that it reached, and keeps the time that it took" {
+  var night = by_the_sea()
+  expect not night.take_back()
+  night.play_all(over_the_surf + [:place])
+  expect night.take_back()
+  night.play_all([:shift(:east)])
+  expect night.chair == by_the_sea().chair and night.phase() == :outward and night.minutes == 1
+}
+
+expect [0, 59, 60, 480].map(minutes => time_after(minutes)) == ["23:00", "23:59", "00:00", "07:00"]
