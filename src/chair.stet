@@ -162,10 +162,13 @@ fn hooked(pose: Pose, town: Town) -> Pose {
   Pose { ..pose, brace: railing }
 }
 
-// Returns the cells where the lifted foot could be placed, without tipping the chair.
+// Returns the chair with its lifted foot placed on `cell`, if it can stand that way.
+pub fn Chair.stepped_to(self, town: Town, cell: Point) -> Chair? {
+  :stands(over) = @attempt(town, :swing(cell)) else return none
+  :stands(placed_there) = over.attempt(town, :place) else return none
+  placed_there
+}
+
 pub fn Chair.footholds(self, town: Town) -> List<Point> {
-  @pose.seat.square_around(3).filter(
-    cell => @attempt(town, :swing(cell)) is :stands(over)
-      and over.attempt(town, :place) is :stands(_)
-  )
+  @pose.seat.square_around(3).filter(cell => @stepped_to(town, cell) is not none)
 }

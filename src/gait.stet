@@ -1,0 +1,52 @@
+// Looks a little way ahead, to save the player some keys and some guessing.
+import ./chair { Chair, Move }
+import ./grid { Direction, Point }
+import ./pose { Leg }
+import ./town { Town }
+
+const adjustments: List<Move> = [
+  :shift(:north),
+  :shift(:south),
+  :shift(:west),
+  :shift(:east),
+  :lean,
+  :hook,
+]
+
+// Returns the fewest shifts and braces after which a leg can be lifted without tipping the chair.
+// If there are none that would do, the leg is pinned until another has stepped.
+pub fn way_to_lift(start: Chair, town: Town, leg: Leg) -> List<Move>? {
+  var found: List<(Chair, List<Move>)> = [(start, [])], index = 0
+  while index < found.size {
+    (chair, way) = copy found[index]
+    if chair.attempt(town, :lift(leg)) is :stands(_) { return way }
+    for move in adjustments {
+      :stands(next) = chair.attempt(town, move) else continue
+      if not found.any(((seen, _)) => seen == next) { found.push((next, way + [move])) }
+    }
+
+    index += 1
+  }
+
+  none
+}
+
+fn pinned_count(chair: Chair, town: Town) -> Size {
+  Leg.all.count(leg => way_to_lift(chair, town, leg) is none)
+}
+
+pub fn is_stuck(chair: Chair, town: Town) -> Bool {
+  chair.pose.lifted is none and pinned_count(chair, town) == Leg.all.size
+}
+
+// Returns the foothold that a lifted foot swings to by itself. The longest stride often pins the
+// legs behind it, so this pins the fewest, then goes furthest, and then keeps the stance wide.
+pub fn first_aim(chair: Chair, town: Town, heading: Direction) -> Point? {
+  leg = try chair.pose.lifted
+  wide = chair.pose.seat.plus(leg.corner.times(2))
+  chair.footholds(town).min_by(cell => {
+    next = chair.stepped_to(town, cell) else panic("a foothold doesn't hold")
+    ahead = cell.x * heading.step.x + cell.y * heading.step.y
+    (pinned_count(next, town), -ahead, cell.minus(wide).length_squared())
+  })
+}
