@@ -1,0 +1,56 @@
+import ./streets
+
+fn after(commands: [Command]) -> App {
+  var app = App.new(streets.seaside_town())
+  for command in commands { app.obey(command) }
+  app
+}
+
+test "a leg's key lifts it and aims it ahead, and then places it" {
+  up = after([:arrow(:east), :leg(:north_west)]).night
+  expect up.chair.pose.lifted == some(:north_west) and up.minutes == 0
+
+  down = after([:arrow(:east), :leg(:north_west), :leg(:north_west)]).night
+  expect down.chair.pose.lifted is none and down.minutes == 1
+  expect down.chair.pose.foot(:north_west).cell == Point { x: 3, y: 3 }
+}
+
+test "an arrow shifts the seat, or aims the foot if one is up" {
+  pose = after([:arrow(:east), :leg(:north_west), :arrow(:south)]).night.chair.pose
+  expect pose.seat == Point { x: 5, y: 5 } and pose.foot(:north_west).cell == Point { x: 3, y: 4 }
+}
+
+test "another leg's key doesn't disturb the foot that's being aimed" {
+  aiming: List<Command> = [:arrow(:east), :leg(:north_west), :arrow(:south)]
+  app = after(aiming + [:leg(:south_west)])
+  expect app.notice == some(:refused(:leg_is_up)) and app.night == after(aiming).night
+}
+
+test "a fallen chair does nothing until it gets up" {
+  fallen = after([:leg(:north_west), :leg(:north_west), :arrow(:east)])
+  expect fallen.has_fallen() and fallen.night.falls == 1
+  expect fallen.shown_pose().lifted == some(:north_west)
+  expect after([:leg(:north_west), :get_up]).shown_pose() == after([]).shown_pose()
+}
+
+test "nothing moves after opening time" {
+  var app = after([])
+  for _ in 0..40 {
+    app.obey(:leg(:north_west))
+    app.obey(:get_up)
+  }
+
+  expect app.night.phase() == :late and app.night.falls == 32
+}
+
+test "whatever is done, taking steps back leads to the stance that the night began in" (
+  commands: List<Command>,
+) {
+  var app = after(commands)
+  if app.night.is_over() { return }
+
+  app.obey(:get_up)
+  while app.notice != some(:nothing_to_take_back) { app.obey(:take_back) }
+  expect app.night.chair.pose.feet == after([]).night.chair.pose.feet
+  expect not gait.is_stuck(app.night.chair, app.night.town)
+}
