@@ -56,6 +56,8 @@ fn tile_for(mark: Char, level: Int) -> Tile {
 
 pub fn Town.width(self) -> Size { @columns.size }
 
+pub fn Town.depth(self) -> Size { @columns.map(column => column.tiles.size).max() else 0 }
+
 // Everything beyond the plans is wall.
 pub fn Town.tile(self, cell: Point) -> Tile {
   if @columns.get(cell.x) is some(column) and column.tiles.get(cell.y) is some(tile) { return tile }

@@ -1,0 +1,60 @@
+import ./app { Command }
+import ./streets
+
+fn frame_after(commands: [Command], size: (Int, Int) = (54, 19)) -> Frame {
+  var state = App.new(streets.seaside_town()), frame = Frame.new(size)
+  for command in commands { state.obey(command) }
+  draw(edit frame, state)
+  frame
+}
+
+// Returns the column and row at which some text begins.
+fn find(frame: Frame, text: Str) -> Point? {
+  for y, line in frame.text().lines() {
+    if line.cut_text(text) is (before, some(_)) { return Point { x: before.char_count(), y } }
+  }
+
+  none
+}
+
+fn offset(frame: Frame, from: Str, to: Str) -> Point {
+  start = find(frame, from) else panic("{from} isn't drawn")
+  (find(frame, to) else panic("{to} isn't drawn")).minus(start)
+}
+
+test "the chair starts square, with its weight in the middle and the cat asleep" {
+  frame = frame_after([])
+  expect offset(frame, "[Q]", "[S]") == Point { x: 16, y: 8 }
+  expect offset(frame, "[Q]", "◆") == Point { x: 9, y: 4 }
+  expect frame.text().contains("^-.-^")
+}
+
+test "the seat shifts over ground that stays still" {
+  frame = frame_after([:arrow(:west)])
+  expect find(frame, "[Q]") == find(frame_after([]), "[Q]")
+  expect offset(frame, "[Q]", "◆") == Point { x: 5, y: 4 }
+}
+
+test "a lifted foot is marked, along with its footholds" {
+  text = frame_after([:arrow(:west), :leg(:north_east)]).text()
+  expect text.contains("<W>") and text.contains("○") and not frame_after([]).text().contains("○")
+}
+
+test "a fall wakes the cat" {
+  expect frame_after([:leg(:north_east)]).text().contains("^O.O^")
+}
+
+fn paper_under_weight(commands: [Command]) -> Color {
+  runs = frame_after(commands).runs().flat_map(row => row)
+  weight = runs.first_where(run => run.text.contains("◆")) else panic("there's no weight")
+  weight.style.background
+}
+
+test "the weight is on the green patch while the chair stands, and off the red one when it falls" {
+  expect paper_under_weight([:arrow(:west), :leg(:north_east)]) == :numbered(29)
+  expect paper_under_weight([:leg(:north_east)]) == :numbered(52)  // This is the table's color.
+}
+
+test "a map of any size can be drawn" (columns: u8, rows: u8, commands: List<Command>) {
+  expect frame_after(commands, (Int(columns), Int(rows) % 32)).columns == columns
+}
