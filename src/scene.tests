@@ -52,7 +52,7 @@ fn paper_under_weight(commands: [Command]) -> Color {
 
 test "the weight is on the green patch while the chair stands, and off the red one when it falls" {
   expect paper_under_weight([:arrow(:west), :leg(:north_east)]) == :numbered(29)
-  expect paper_under_weight([:leg(:north_east)]) == :numbered(52)  // This is the table's color.
+  expect paper_under_weight([:leg(:north_east)]) == :numbered(61)  // This is the table's color.
 }
 
 test "a map of any size can be drawn" (columns: u8, rows: u8, commands: List<Command>) {

@@ -19,7 +19,7 @@ data Look { upper: Str, lower: Str, ink: u8, paper: u8 }
 
 table look_of(ground: Ground) -> Look {
   :paving      => Look { upper: "    ", lower: " ·  ", ink: 245, paper: 238 }
-  :under_table => Look { upper: "▒▒▒▒", lower: "▒▒▒▒", ink: 124, paper: 52 }
+  :under_table => Look { upper: "░░  ", lower: "  ░░", ink: 189, paper: 61 }
   :curb        => Look { upper: "    ", lower: " ▪  ", ink: 250, paper: 241 }
   :road        => Look { upper: "    ", lower: " ·  ", ink: 242, paper: 236 }
   :cobble      => Look { upper: "╭─╮ ", lower: "╰─╯ ", ink: 243, paper: 237 }

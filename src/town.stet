@@ -24,13 +24,14 @@ pub table Ground | mark: Char | holds_foot: Bool | is_solid: Bool | bump: Int | 
 
 pub data Tile { ground: Ground, height: Int }
 
+// The advice is shown on the way out and on the way home.
 // `plan` has a mark for each cell. Its last row has each column's level, as a digit in base 36.
-pub data Street { name: Text, advice: Text = "", plan: Text }
+pub data Street { name: Text, advice: Text = "", advice_home: Text = "", plan: Text }
 
 // `street` is a position in the town's `streets`.
 data Column { street: Size, tiles: List<Tile> }
 
-pub type Town { streets: List<Street>, columns: List<Column> }
+pub type Town { pub readonly streets: List<Street>, columns: List<Column> }
 
 // Lays the streets end to end, from west to east. Plans are part of the program, so a mistake in
 // one is a bug.

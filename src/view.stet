@@ -1,12 +1,127 @@
 // What the screen shows, and what each key does.
 import extra/term_ui as ui
-import ./app { App }
-import ./night
+import extra/tui { Frame, Key, Style }
+import ./app { App, Command }
+import ./cards
+import ./night { night_minutes, time_after }
 import ./scene
+import ./scenery { cell_height }
+import ./words
 
+const min_columns = 80
+const min_rows = 24
+
+// The clock turns red when this many minutes are left.
+const last_minutes = 60
+
+const key_line = "QWAS legs  ←↑↓→ shift/aim  E lean  R hook  Z take back  Esc quit"
+
+const letters: List<(Char, Command)> = [
+  ('q', :leg(:north_west)),
+  ('w', :leg(:north_east)),
+  ('a', :leg(:south_west)),
+  ('s', :leg(:south_east)),
+  ('e', :lean),
+  ('r', :hook),
+  ('z', :take_back),
+]
+
+const other_keys: List<(Key, Command)> = [
+  (:up, :arrow(:north)),
+  (:down, :arrow(:south)),
+  (:left, :arrow(:west)),
+  (:right, :arrow(:east)),
+  (:backspace, :take_back),
+  (:char(' '), :get_up),
+]
+
+// This runs again after every key, so the state only changes inside a handler.
 pub fn show(edit app: App) {
-  ui.label("A Chair Steps Out  {night.time_after(app.night.minutes)}")
-  ui.canvas((edit frame) => scene.draw(edit frame, app))
-  if ui.is_pressed(:escape, help: "quit") { ui.quit() }
-  ui.key_help()
+  ui.with_size((columns, rows) => {
+    // No leg can be lifted unless its forecast is on the screen.
+    if columns < min_columns or rows < min_rows {
+      ui.text("The chair needs a terminal of {min_columns} by {min_rows}. Esc quits.")
+    } else {
+      show_night(app, rows)
+      handle_keys(edit app)
+    }
+
+    if ui.is_pressed(:escape) { ui.quit() }
+  })
+}
+
+fn handle_keys(edit app: App) {
+  for (letter, command) in letters {
+    if is_letter_pressed(letter) { app.obey(command) }
+  }
+
+  for (key, command) in other_keys {
+    if ui.is_pressed(key) { app.obey(command) }
+  }
+}
+
+// The screen names the keys in capitals, so either case works.
+fn is_letter_pressed(letter: Char) -> Bool {
+  ui.is_pressed(:char(letter)) or ui.is_pressed(:char(letter.upper_ascii()))
+}
+
+fn show_night(app: App, rows: Size) {
+  header(app)
+  ui.canvas(height: :fixed(1), (edit frame) => draw_route(edit frame, app))
+
+  // The two rows above the map and the three below it keep their size.
+  map_rows = min(rows - 5, app.night.town.depth() * cell_height)
+  ui.row(height: :fixed(map_rows), gap: 1, () => {
+    ui.canvas((edit frame) => scene.draw(edit frame, app))
+    ui.column(width: :fixed(cards.width), () => side_panel(app))
+  })
+
+  (text, tone) = words.message(app)
+  ui.column(height: :fixed(2), () => ui.text(text, style: style_for(tone)))
+  ui.label(key_line, style: Style { dim: true })
+}
+
+table style_for(tone: words.Tone) -> Style {
+  :calm    => Style {}
+  :glad    => Style { color: :green, bold: true }
+  :worried => Style { color: :red, bold: true }
+}
+
+fn header(app: App) {
+  outing = app.night
+  is_urgent = outing.minutes >= night_minutes - last_minutes
+  ui.row(gap: 2, () => {
+    ui.label("A Chair Steps Out", style: Style { bold: true })
+    ui.label(outing.town.street_at(outing.chair.pose.seat.x).name)
+    ui.spacer()
+    ui.label(time_after(outing.minutes), style: Style {
+      bold: true,
+      color: if is_urgent { :red } else { :usual },
+    })
+
+    ui.label("opens at {time_after(night_minutes)}", style: Style { dim: true })
+  })
+}
+
+// Draws the way from the table to the sea as a line, with the chair on it.
+fn draw_route(edit frame: Frame, app: App) {
+  town = app.night.town
+  sea = town.cells_of(:surf).first() else panic("the town has no sea")
+  (start, length) = ("table ".size, frame.columns - "table ".size - " sea".size)
+  frame.put(0, 0, "table {"┄".repeat(max(length, 0))} sea", Style { dim: true })
+
+  walked = (app.night.chair.pose.seat.x - town.home().x).clamp(0, sea.x - town.home().x)
+  marker = if app.night.has_seen_sea { "‹h" } else { "h›" }
+  frame.put(start + walked * (length - 2) / (sea.x - town.home().x), 0, marker, Style {
+    color: :yellow,
+    bold: true,
+  })
+}
+
+fn side_panel(app: App) {
+  ui.canvas(height: :fixed(cards.height), (edit frame) => cards.draw(edit frame, app))
+  ui.label(" o cat now   @ cat next", style: Style { dim: true })
+  ui.label(" ◆ must stay on the green", style: Style { dim: true })
+  ui.label("")
+  ui.label(" {words.brace_status(app)}", style: Style { color: :cyan, bold: true })
 }

@@ -1,0 +1,132 @@
+// A Session runs the view with no terminal.
+import ./chair { Move }
+import ./grid { Direction, Point }
+import ./planner
+import ./pose { Leg }
+import ./streets
+
+type Player { app: App, session: ui.Session }
+
+fn Player.new(size: (Int, Int) = (80, 24)) -> Player {
+  Player { app: App.new(streets.seaside_town()), session: ui.Session.new(size) }
+}
+
+// Types some keys, and returns the screen.
+fn Player.press(edit self, keys: Str) -> Text {
+  @session.send_keys(keys)
+  frame = @session.render((edit provider) => with ui.View = edit provider { show(edit @app) })
+  frame.text()
+}
+
+table arrow(direction: Direction) -> Str {
+  :north => "\x1b[A"
+  :south => "\x1b[B"
+  :east  => "\x1b[C"
+  :west  => "\x1b[D"
+}
+
+// Returns the arrows that take the lifted foot to a cell, around whatever is out of reach or solid.
+fn Player.arrows_to(self, leg: Leg, goal: Point) -> Text {
+  var found: List<(Point, Text)> = [(@app.night.chair.pose.foot(leg).cell, "")], index = 0
+  loop {
+    (cell, keys) = copy found[index]
+    if cell == goal { return keys }
+    for direction in Direction.all {
+      next = cell.plus(direction.step)
+      if @app.night.forecast(:swing(next)) is :stands(_)
+          and not found.any(((seen, _)) => seen == next) {
+        found.push((next, keys + arrow(direction)))
+      }
+    }
+
+    index += 1
+  }
+}
+
+fn Player.keys_for(self, move: Move) -> Text {
+  match (move, @app.night.chair.pose.lifted) {
+    (:lift(leg), _) | (:place, some(leg)) => "{scene.key_of(leg).lower_ascii()}"
+    (:swing(cell), some(leg)) => @arrows_to(leg, cell)
+    (:shift(direction), _) => arrow(direction)
+    (:lean, _) => "e"
+    (:hook, _) => "r"
+    else => panic("no leg is up")
+  }
+}
+
+// Reads a leg's card off the screen, and returns its verdict and the cell that has the @.
+fn read_card(screen: Str, leg: Leg) -> (Text, Point?) {
+  (left, top) = (if leg.corner.x < 0 { 54 } else { 67 }, if leg.corner.y < 0 { 2 } else { 9 })
+  rows = screen.lines().map(line => line.char_list())
+  verdict = rows[top + 1][left + 2..left + 11].map(char => "{char}").join("")
+  cells = Point { x: 0, y: 0 }.square_around(1)
+  cat = cells.filter(cell => rows[top + 3 + cell.y][left + 6 + 2 * cell.x] == '@').first()
+  (verdict.trim(), cat)
+}
+
+// Presses each leg's key in a copy of the game, and compares what happens with what the screen
+// said.
+fn expect_no_surprises(app: App, screen: Str) {
+  for leg in Leg.all {
+    (verdict, cat) = read_card(screen, leg)
+    var next = copy app
+    next.obey(:leg(leg))
+    is_refused = next.notice is some(:refused(_))
+    expect (verdict == "TIPS") == next.has_fallen()
+    expect (verdict == "holds") == not (next.has_fallen() or is_refused)
+    expect cat == if is_refused { none } else { some(next.shown_pose().cat.offset()) }
+  }
+}
+
+test "a whole night can be played by keys, and the cards are right all the way" {
+  set_time_limit(300s)
+  var player = Player.new(), screen = player.press(""), has_said_sea = false
+  for move in planner.plan_night(player.app.night.town) {
+    expect_no_surprises(player.app, screen)
+    screen = player.press(player.keys_for(move))
+    if screen.contains("The sea!") { has_said_sea = true }
+  }
+
+  expect has_said_sea and player.app.night.phase() == :home and player.app.night.falls == 0
+}
+
+test "the cards are right after any commands" (commands: List<Command>) {
+  var player = Player.new()
+  for command in commands + [:get_up] { player.app.obey(command) }
+  screen = player.press("")
+  if not player.app.night.is_over() { expect_no_surprises(player.app, screen) }
+}
+
+test "the first screen has the clock, the street and what to do" {
+  screen = Player.new().press("")
+  expect screen.contains("23:00  opens at 07:00") and screen.contains("The Cafe Terrace")
+  expect screen.contains("again to place it.") and screen.contains(key_line)
+}
+
+test "a fall is explained, and Space ends it" {
+  var player = Player.new()
+  screen = player.press(each("q", "Q"))
+  expect screen.contains("Over it goes!") and screen.contains("23:15")
+  expect not player.press(" ").contains("Over it goes!")
+}
+
+test "a refusal says why" {
+  expect Player.new().press("e").contains("the seat needs a wall")
+  expect Player.new().press("r").contains("no railing within reach")
+  expect Player.new().press(each("z", "\x7f")).contains("no step to take back")
+}
+
+test "every street's advice fits under the map" {
+  street = each(streets.seaside_town().streets)
+  advice = each(street.advice, street.advice_home)
+  expect not advice.is_empty() and tui.wrap([tui.Run { text: advice }], min_columns).size <= 2
+}
+
+test "no leg moves while the terminal is too small to show its card" {
+  var player = Player.new(each((79, 24), (80, 23)))
+  expect player.press("q").contains("needs a terminal of 80 by 24") and player.app.night.falls == 0
+}
+
+test "a screen of any size can be drawn" (columns: u8, rows: u8) {
+  expect Player.new((Int(columns), Int(rows))).press("").lines().size <= rows
+}

@@ -1,0 +1,70 @@
+// What the game says under the map.
+import ./app { App, Notice }
+import ./chair { Refusal }
+import ./gait
+import ./night { fall_minutes }
+import ./scene { key_of }
+
+pub type Tone = calm | glad | worried
+
+pub fn message(app: App) -> (Text, Tone) {
+  if app.notice is some(notice) { return about_notice(notice) }
+
+  (town, pose) = (app.night.town, app.night.chair.pose)
+  if pose.lifted is some(leg) {
+    return (
+      "The foot is over {town.ground(pose.foot(leg).cell).title}. The arrows aim it at another ○, {key_of(leg)} places it, and Z puts it back.",
+      :calm,
+    )
+  }
+
+  if gait.is_stuck(app.night.chair, town) {
+    return ("Every leg is pinned. Press Z to take back a step.", :worried)
+  }
+
+  street = town.street_at(pose.seat.x)
+  (if app.night.has_seen_sea { street.advice_home } else { street.advice }, :calm)
+}
+
+fn about_notice(notice: Notice) -> (Text, Tone) {
+  match notice {
+    :refused(reason) => (about_refusal(reason), :worried)
+    :fell(_) => (
+      "Over it goes! The weight ◆ was outside the supports. Settling the cat takes {fall_minutes} minutes. Press Space to get up.",
+      :worried,
+    )
+    :reached_the_sea => (
+      "The sea! It's cold, and much bigger than a puddle. The cat sleeps through it. Now hurry back under the table.",
+      :glad,
+    )
+    :took_back => ("The chair takes back a step. The clock doesn't.", :calm)
+    :nothing_to_take_back => ("There's no step to take back.", :calm)
+  }
+}
+
+fn about_refusal(reason: Refusal) -> Text {
+  match reason {
+    :leg_is_up => "Place the lifted leg first, or press Z to put it back."
+    :no_leg_is_up => "Lift a leg first."
+    :out_of_reach(leg) => "Leg {key_of(leg)} can't reach that way any further."
+    :too_steep => "That's too far above or below the other feet."
+    :no_foothold(ground) => "A foot can't stand on {ground.title}."
+    :foothold_is_taken => "Another foot is already there."
+    :blocked(ground) => "There's {ground.title} in the way."
+    :no_wall => "To lean, the seat needs a wall along the whole of one side."
+    :no_railing => "There's no railing within reach."
+    :would_tip => "The chair thinks better of it: that would tip it over."
+  }
+}
+
+// Says what the chair is braced on, or what it could be.
+pub fn brace_status(app: App) -> Str {
+  (town, pose) = (app.night.town, app.night.chair.pose)
+  match pose.brace {
+    some(:lean(_)) => "Leaning on the wall"
+    some(:hook(_)) => "Hooked on the railing"
+    none if pose.nearest_railing(town) is not none => "R hooks the railing"
+    none if pose.wall_beside(town) is not none => "E leans on the wall"
+    none => ""
+  }
+}
