@@ -6,9 +6,8 @@ import io
 import screen_io { ScreenIo }
 import terminal
 import extra/term_ui as ui
-import ./app { App }
 import ./streets
-import ./view
+import ./view { State }
 
 // Walk a cafe chair to the sea and back, one leg at a time, with a cat asleep on the seat.
 data Options is cli.Cli {}
@@ -17,9 +16,10 @@ data Options is cli.Cli {}
 const time_to_stop = 5s
 
 // Takes over the terminal, runs the view until it ends, and then puts the terminal back.
-fn run_on_screen(edit app: App) -> ui.Ending {
+fn run_on_screen(edit state: State) -> ui.Ending {
+  options = ui.Options { uses_mouse: false, uses_alt: false }
   (ending, received) = terminal.full_screen(time_to_stop, screen => with ScreenIo = screen.io() {
-    ui.run(edit app, (edit draft, edit provider) => with ui.View = edit provider {
+    ui.run(edit state, options, (edit draft, edit provider) => with ui.View = edit provider {
       view.show(edit draft)
     })
   })
@@ -31,8 +31,8 @@ fn run_on_screen(edit app: App) -> ui.Ending {
 
 fn main() -> u8 {
   _ = cli.read<Options>("chair") catch e { return cli.report(e) }
-  var app = App.new(streets.seaside_town())
-  ending = run_on_screen(edit app) catch e {
+  var state = State.new(streets.seaside_town())
+  ending = run_on_screen(edit state) catch e {
     return io.report(1, "chair: can't use the terminal: {e}")
   }
 

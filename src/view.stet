@@ -3,9 +3,11 @@ import extra/term_ui as ui
 import extra/tui { Frame, Key, Style }
 import ./app { App, Command }
 import ./cards
+import ./dialogs { is_letter_pressed }
 import ./night { night_minutes, time_after }
 import ./scene
 import ./scenery { cell_height }
+import ./town { Town }
 import ./words
 
 const min_columns = 80
@@ -14,7 +16,7 @@ const min_rows = 24
 // The clock turns red when this many minutes are left.
 const last_minutes = 60
 
-const key_line = "QWAS legs  ←↑↓→ shift/aim  E lean  R hook  Z take back  Esc quit"
+const key_line = "QWAS legs  ←↑↓→ shift/aim  E lean  R hook  Z take back  ? help  Esc quit"
 
 const letters: List<(Char, Command)> = [
   ('q', :leg(:north_west)),
@@ -35,18 +37,33 @@ const other_keys: List<(Key, Command)> = [
   (:char(' '), :get_up),
 ]
 
+type Dialog = help | confirm_quit
+
+pub type State { app: App, dialog: Dialog? = :help }
+
+pub fn State.new(take town: Town) -> State { State { app: App.new(town) } }
+
 // This runs again after every key, so the state only changes inside a handler.
-pub fn show(edit app: App) {
+pub fn show(edit state: State) {
   ui.with_size((columns, rows) => {
     // No leg can be lifted unless its forecast is on the screen.
     if columns < min_columns or rows < min_rows {
-      ui.text("The chair needs a terminal of {min_columns} by {min_rows}. Esc quits.")
-    } else {
-      show_night(app, rows)
-      handle_keys(edit app)
+      return ui.text("The chair needs a terminal of {min_columns} by {min_rows}. Ctrl-C quits.")
     }
 
-    if ui.is_pressed(:escape) { ui.quit() }
+    show_night(state.app, rows)
+    match state.dialog {
+      some(:help) => if dialogs.help() { state.dialog = none }
+      some(:confirm_quit) => if dialogs.confirm_quit() { state.dialog = none }
+      none if state.app.night.is_over() => {
+        if dialogs.ending(state.app.night) { state.app = App.new(copy state.app.night.town) }
+      }
+      none => {
+        handle_keys(edit state.app)
+        if ui.is_pressed(:char('?')) { state.dialog = :help }
+        if ui.is_pressed(:escape) { state.dialog = :confirm_quit }
+      }
+    }
   })
 }
 
@@ -58,11 +75,6 @@ fn handle_keys(edit app: App) {
   for (key, command) in other_keys {
     if ui.is_pressed(key) { app.obey(command) }
   }
-}
-
-// The screen names the keys in capitals, so either case works.
-fn is_letter_pressed(letter: Char) -> Bool {
-  ui.is_pressed(:char(letter)) or ui.is_pressed(:char(letter.upper_ascii()))
 }
 
 fn show_night(app: App, rows: Size) {

@@ -5,16 +5,19 @@ import ./planner
 import ./pose { Leg }
 import ./streets
 
-type Player { app: App, session: ui.Session }
+type Player { state: State, session: ui.Session }
 
 fn Player.new(size: (Int, Int) = (80, 24)) -> Player {
-  Player { app: App.new(streets.seaside_town()), session: ui.Session.new(size) }
+  Player {
+    state: State { app: App.new(streets.seaside_town()), dialog: none },
+    session: ui.Session.new(size),
+  }
 }
 
 // Types some keys, and returns the screen.
 fn Player.press(edit self, keys: Str) -> Text {
   @session.send_keys(keys)
-  frame = @session.render((edit provider) => with ui.View = edit provider { show(edit @app) })
+  frame = @session.render((edit provider) => with ui.View = edit provider { show(edit @state) })
   frame.text()
 }
 
@@ -27,13 +30,13 @@ table arrow(direction: Direction) -> Str {
 
 // Returns the arrows that take the lifted foot to a cell, around whatever is out of reach or solid.
 fn Player.arrows_to(self, leg: Leg, goal: Point) -> Text {
-  var found: List<(Point, Text)> = [(@app.night.chair.pose.foot(leg).cell, "")], index = 0
+  var found: List<(Point, Text)> = [(@state.app.night.chair.pose.foot(leg).cell, "")], index = 0
   loop {
     (cell, keys) = copy found[index]
     if cell == goal { return keys }
     for direction in Direction.all {
       next = cell.plus(direction.step)
-      if @app.night.forecast(:swing(next)) is :stands(_)
+      if @state.app.night.forecast(:swing(next)) is :stands(_)
           and not found.any(((seen, _)) => seen == next) {
         found.push((next, keys + arrow(direction)))
       }
@@ -44,7 +47,7 @@ fn Player.arrows_to(self, leg: Leg, goal: Point) -> Text {
 }
 
 fn Player.keys_for(self, move: Move) -> Text {
-  match (move, @app.night.chair.pose.lifted) {
+  match (move, @state.app.night.chair.pose.lifted) {
     (:lift(leg), _) | (:place, some(leg)) => "{scene.key_of(leg).lower_ascii()}"
     (:swing(cell), some(leg)) => @arrows_to(leg, cell)
     (:shift(direction), _) => arrow(direction)
@@ -81,20 +84,23 @@ fn expect_no_surprises(app: App, screen: Str) {
 test "a whole night can be played by keys, and the cards are right all the way" {
   set_time_limit(300s)
   var player = Player.new(), screen = player.press(""), has_said_sea = false
-  for move in planner.plan_night(player.app.night.town) {
-    expect_no_surprises(player.app, screen)
+  for move in planner.plan_night(player.state.app.night.town) {
+    expect_no_surprises(player.state.app, screen)
     screen = player.press(player.keys_for(move))
     if screen.contains("The sea!") { has_said_sea = true }
   }
 
-  expect has_said_sea and player.app.night.phase() == :home and player.app.night.falls == 0
+  expect has_said_sea
+    and player.state.app.night.phase() == :home
+    and player.state.app.night.falls == 0
+  expect screen.contains("Back under the table at 02:") and screen.contains("never woke")
 }
 
 test "the cards are right after any commands" (commands: List<Command>) {
   var player = Player.new()
-  for command in commands + [:get_up] { player.app.obey(command) }
+  for command in commands + [:get_up] { player.state.app.obey(command) }
   screen = player.press("")
-  if not player.app.night.is_over() { expect_no_surprises(player.app, screen) }
+  if not player.state.app.night.is_over() { expect_no_surprises(player.state.app, screen) }
 }
 
 test "the first screen has the clock, the street and what to do" {
@@ -124,9 +130,40 @@ test "every street's advice fits under the map" {
 
 test "no leg moves while the terminal is too small to show its card" {
   var player = Player.new(each((79, 24), (80, 23)))
-  expect player.press("q").contains("needs a terminal of 80 by 24") and player.app.night.falls == 0
+  expect player.press("q").contains("needs a terminal of 80 by 24")
+    and player.state.app.night.falls == 0
 }
 
 test "a screen of any size can be drawn" (columns: u8, rows: u8) {
   expect Player.new((Int(columns), Int(rows))).press("").lines().size <= rows
+}
+
+test "the game opens with how to play, which fits the screen and takes no moves" {
+  var player = Player {
+    state: State.new(streets.seaside_town()),
+    session: ui.Session.new((80, 24)),
+  }
+
+  screen = player.press("q")
+  expect screen.contains("The cafe has closed") and screen.contains("Press Space to play")
+  expect player.state.app.night.falls == 0
+  expect not player.press(" ").contains("The cafe has closed")
+  expect player.press("?").contains("The cafe has closed")
+}
+
+test "Esc asks before it quits" {
+  var player = Player.new()
+  expect player.press("\x1b").contains("Give up the night?") and not player.session.has_quit()
+  expect not player.press("n").contains("Give up the night?")
+  _ = player.press("y\x1b")
+  expect not player.session.has_quit()
+  _ = player.press("y")
+  expect player.session.has_quit()
+}
+
+test "opening time ends the night, and N starts another" {
+  var player = Player.new()
+  screen = player.press("q ".repeat(32))
+  expect screen.contains("still hasn't seen") and screen.contains("32 times")
+  expect player.press("n").contains("23:00") and player.state.app.night.falls == 0
 }

@@ -1,0 +1,89 @@
+// The boxes that cover the map: how to play, whether to quit, and how the night ended.
+import extra/term_ui as ui
+import extra/tui { Style }
+import ./night { Night, fall_minutes, night_minutes, time_after }
+
+const width = 76
+
+const story = "The cafe has closed, and a chair has decided to go and see the sea. Put a foot in the surf, and be back under the table by {time_after(night_minutes)}."
+
+const keys = """
+    Q W    lift a leg, and then place it. They're laid out as the legs are
+    A S
+    ←↑↓→   shift the seat, or aim the lifted foot
+    E      lean on a wall beside the seat, or stop
+    R      hook a nearby railing, or let go
+    Z      take back a step. The clock doesn't go back
+  """
+
+const rules = "The weight ◆ of chair and cat has to stay on the green patch between the supports. Whenever a leg is lifted or placed, the cat slides toward the lowest side, and a lifted corner sags. Each leg's card says what would happen. Nothing black holds a foot."
+
+const costs = "A step or a brace takes a minute, and a fall {fall_minutes}. Thinking is free."
+
+// Returns true when it's dismissed.
+pub fn help() -> Bool {
+  var is_done = false
+  ui.dialog("help", "A Chair Steps Out", width: :fixed(width), gap: 1, () => {
+    for paragraph in [story, keys, rules, costs] { ui.text(paragraph) }
+    prompt("Press Space to play. ? brings this back.")
+    if ui.is_pressed(:char(' '))
+        or ui.is_pressed(:enter)
+        or ui.is_pressed(:escape)
+        or ui.is_pressed(:char('?')) {
+      is_done = true
+    }
+  })
+
+  is_done
+}
+
+// Returns true if the player wants to carry on.
+pub fn confirm_quit() -> Bool {
+  var carries_on = false
+  ui.dialog("quit", "Give up the night?", gap: 1, () => {
+    ui.text("The walk isn't saved.")
+    prompt("Y quits. N or Esc carries on.")
+    if is_letter_pressed('y') { ui.quit() }
+    if is_letter_pressed('n') or ui.is_pressed(:escape) { carries_on = true }
+  })
+
+  carries_on
+}
+
+// Returns true if the player wants another night.
+pub fn ending(outing: Night) -> Bool {
+  var wants_another = false
+  title = if outing.phase() is :home { "Home" } else { "Opening time" }
+  ui.dialog("ending", title, width: :fixed(60), gap: 1, () => {
+    ui.text(epilogue(outing))
+    prompt("N starts another night. Esc quits.")
+    if is_letter_pressed('n') { wants_another = true }
+    if ui.is_pressed(:escape) { ui.quit() }
+  })
+
+  wants_another
+}
+
+fn epilogue(outing: Night) -> Text {
+  cat = if outing.falls == 0 {
+    "The cat never woke."
+  } else {
+    "The cat was woken {outing.falls.with_noun("time", "times")}."
+  }
+
+  if outing.phase() is :home {
+    spare = (night_minutes - outing.minutes).with_noun("minute", "minutes")
+    "Back under the table at {time_after(outing.minutes)}, with {spare} to spare. The waiter will wonder about the sand. {cat}"
+  } else if outing.has_seen_sea {
+    "The shutters go up, and the cafe is one chair short. Still, it has seen the sea. {cat}"
+  } else {
+    "The shutters go up, and the chair still hasn't seen the sea. It will be there tomorrow night. {cat}"
+  }
+}
+
+fn prompt(text: Str) { ui.label(text, style: Style { bold: true }) }
+
+// The screen names the keys in capitals, so either case works.
+pub fn is_letter_pressed(letter: Char) -> Bool {
+  ui.is_pressed(:char(letter)) or ui.is_pressed(:char(letter.upper_ascii()))
+}
