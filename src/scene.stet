@@ -37,13 +37,13 @@ pub fn draw(edit frame: Frame, app: App) {
   scene.draw_seat(edit frame)
   scene.draw_brace(edit frame)
   for leg in Leg.all { scene.draw_leg(edit frame, leg) }
+  scene.draw_cat(edit frame)
   if not app.has_fallen() {
     for cell in app.night.chair.footholds(scene.town) {
       scene.put(edit frame, spot_of(cell), "○", raised)
     }
   }
 
-  scene.draw_cat(edit frame)
   for leg in Leg.all { scene.draw_foot(edit frame, leg, foot_color(app, leg)) }
   scene.draw_weight(edit frame)
 }

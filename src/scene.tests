@@ -40,6 +40,11 @@ test "a lifted foot is marked, along with its footholds" {
   expect text.contains("<W>") and text.contains("○") and not frame_after([]).text().contains("○")
 }
 
+test "the cat doesn't hide a foothold" {
+  // There are 15, and the foot is over one of them.
+  expect frame_after([:arrow(:west), :leg(:north_east)]).text().count("○") == 14
+}
+
 test "a fall wakes the cat" {
   expect frame_after([:leg(:north_east)]).text().contains("^O.O^")
 }

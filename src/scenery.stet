@@ -44,13 +44,21 @@ pub fn glyph_at(town: Town, spot: Point) -> Glyph {
   look = look_of(town.ground(cell))
   row = if spot.y == spot_of(cell).y { look.lower } else { look.upper }
   column = spot.x + 1 - spot_of(cell).x
-  paper = Color.numbered(look.paper)
+  paper = if town.ground(cell) is :stair {
+    stair_gray(town.tile(cell).height)
+  } else {
+    Color.numbered(look.paper)
+  }
+
   if column == cell_width - 1 and has_ledge(town, cell) {
     return Glyph { char: '▐', ink: :numbered(252), paper }
   }
 
   Glyph { char: row.char_list()[column], ink: :numbered(look.ink), paper }
 }
+
+// Lower stairs are darker, to show which way is down. The grays are colors 232 to 255.
+fn stair_gray(height: Int) -> Color { :numbered(u8(233 + height / 2)) }
 
 // Whether a curb's or a stair's edge runs along this cell's east side.
 fn has_ledge(town: Town, cell: Point) -> Bool {

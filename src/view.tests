@@ -94,6 +94,7 @@ test "a whole night can be played by keys, and the cards are right all the way" 
     and player.state.app.night.phase() == :home
     and player.state.app.night.falls == 0
   expect screen.contains("Back under the table at 02:") and screen.contains("never woke")
+  expect not screen.contains("Nearly there")
 }
 
 test "the cards are right after any commands" (commands: List<Command>) {

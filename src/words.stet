@@ -8,6 +8,7 @@ import ./scene { key_of }
 pub type Tone = calm | glad | worried
 
 pub fn message(app: App) -> (Text, Tone) {
+  if app.night.is_over() { return ("", :calm) }
   if app.notice is some(notice) { return about_notice(notice) }
 
   (town, pose) = (app.night.town, app.night.chair.pose)
