@@ -26,6 +26,11 @@ pub type Night {
   // **Footing.**
   claim is_grounded(@chair.pose, @town)
   claim every stance in @past { is_grounded(stance.chair.pose, @town) }
+  // The sea stays seen from one stance to the next, so going back can't be what first sees it.
+  claim every stance in @past { @has_seen_sea or not stance.has_seen_sea }
+  claim every i in 0..@past.size {
+    every j in 0..i { @past[i].has_seen_sea or not @past[j].has_seen_sea }
+  }
 
 spec fn is_grounded(pose: Pose, town: Town) -> Bool {
   has_footing(pose, town) and has_real_brace(pose, town)
@@ -117,6 +122,7 @@ pub fn Night.take_back(edit self) -> Bool {
   require not @is_over()
 
   claim @minutes == old @minutes and @town == old @town
+  claim old @has_seen_sea or not @has_seen_sea
 
   stance = @past.pop() else return false
   (@chair, @has_seen_sea) = (stance.chair, stance.has_seen_sea)

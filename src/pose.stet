@@ -1,5 +1,5 @@
 // Where each part of the chair is. A Pose needn't be one that the chair could hold: see chair.stet.
-import ./balance
+import ./balance { Heading }
 import ./cat { Cat, Tilt, slides_along }
 import ./grid { Direction, Point }
 import ./town { Town }
@@ -140,7 +140,23 @@ pub fn Pose.holds(self, weight: Point) -> Bool {
   balance.is_supported(weight, @supports().map(cell => cell.times(2)))
 }
 
-pub fn Pose.stands(self) -> Bool { @holds(@weight()) }
+pub fn Pose.stands(self) -> Bool {
+  claim result == not any heading: Heading { is_overhanging(self, @supports(), heading) }
+
+  @holds(@weight())
+}
+
+// The rule of balance, in plain numbers. In this direction, the point halfway between the seat and
+// the cat is further out than every support.
+spec fn is_overhanging(pose: Pose, supports: [Point], heading: Heading) -> Bool {
+  every cell in supports { lead(pose, cell, heading) > 0 }
+}
+
+spec fn lead(pose: Pose, cell: Point, heading: Heading) -> Int {
+  spec cat_x = pose.seat.x + pose.cat.x
+  spec cat_y = pose.seat.y + pose.cat.y
+  heading.x * (pose.seat.x + cat_x - 2 * cell.x) + heading.y * (pose.seat.y + cat_y - 2 * cell.y)
+}
 
 // The rule of the cat, in plain numbers: `after` has it one cell nearer to each lower side.
 pub spec fn cat_slid(before: Pose, after: Pose) -> Bool {
