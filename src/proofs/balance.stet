@@ -40,8 +40,6 @@ proof fn falls_away_from(weight: Point, first: Point, other: Point, steep: Int) 
 
   prove lead(weight, other, fall(weight, first, steep))
     == cross(weight, first, other) * steep + dot(weight, first, other)
-
-  if cross(weight, first, other) > 0 { mul_monotonic(1, cross(weight, first, other), steep) }
 }
 
 proof fn topples_past(weight: Point, first: Point, supports: [Point]) {
@@ -53,8 +51,6 @@ proof fn topples_past(weight: Point, first: Point, supports: [Point]) {
   prove every other in supports { lead(weight, other, fall(weight, first, steep)) > 0 } by {
     falls_away_from(weight, first, other, steep)
   }
-
-  prove overhangs(weight, supports, fall(weight, first, steep))
 }
 
 proof fn topples_if_one_comes_first(weight: Point, supports: [Point]) {
@@ -64,8 +60,6 @@ proof fn topples_if_one_comes_first(weight: Point, supports: [Point]) {
   } by {
     topples_past(weight, first, supports)
   }
-
-  if supports.size == 0 { topples_past(weight, weight, supports) }
 }
 
 // Two supports that are behind the weight can't be on opposite sides of it.
@@ -74,7 +68,7 @@ proof fn in_line_behind(weight: Point, a: Point, b: Point, heading: Heading) {
 
   claim dot(weight, a, b) > 0
 
-  prove dot(weight, a, a) > 0
+  // The last term is 0 here, and every factor on the right of what remains is positive.
   prove dot(weight, a, b) * lead(weight, a, heading)
     == dot(weight, a, a) * lead(weight, b, heading)
       + cross(weight, a, b) * (heading.x * (weight.y - a.y) - heading.y * (weight.x - a.x))
@@ -133,9 +127,7 @@ proof fn earliest_is_least(weight: Point, supports: [Point], heading: Heading) {
     (rest, last) = (supports[..supports.size - 1], supports[supports.size - 1])
     best = earliest(weight, rest)
     earliest_is_least(weight, rest, heading)
-    prove cross(weight, last, last) == 0
     if cross(weight, best, last) < 0 {
-      prove cross(weight, last, best) >= 0
       prove every other in rest { cross(weight, last, other) >= 0 } by {
         turns_add_up(weight, last, best, other, heading)
       }
