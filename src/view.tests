@@ -1,4 +1,5 @@
 // A Session runs the view with no terminal.
+import random
 import ./chair { Move }
 import ./grid { Direction, Point }
 import ./planner
@@ -167,4 +168,42 @@ test "opening time ends the night, and N starts another" {
   screen = player.press("q ".repeat(32))
   expect screen.contains("still hasn't seen") and screen.contains("32 times")
   expect player.press("n").contains("23:00") and player.state.app.night.falls == 0
+}
+
+fn expect_whole_chair_in_view(app: App, screen: Str) {
+  pose = app.shown_pose()
+  expect pose.seat.square_around(1).all(cell => not app.night.town.ground(cell).is_solid)
+  expect screen.count("◆") >= 2  // One is in the legend.
+
+  // Another foot or the weight can cover a foot's letter, but a bracket always shows.
+  planted = Leg.all.count(leg => pose.lifted != some(leg))
+  hovers_over_foot = pose.lifted is some(leg) and pose.is_taken(leg, pose.foot(leg).cell)
+  expect screen.count("[") >= planted - (if hovers_over_foot { 1 } else { 0 })
+}
+
+// Generated commands seldom leave the terrace, so this strays from points all along a real walk.
+test "wherever the player strays, the cards are right and the chair is in view" {
+  set_time_limit(300s)
+  commands = letters.map(((_, command)) => command) + other_keys.map(((_, command)) => command)
+  var guide = Player.new(), rng = random.new(1), tipping_places = 0
+  for index, move in planner.plan_night(guide.state.app.night.town) {
+    if index % 8 == 0 {
+      var player = Player.new()
+      player.state.app = guide.state.app
+      for _ in 0..30 {
+        player.state.app.obey(commands[rng.below(commands.size)])
+        player.state.app.obey(:get_up)
+        if player.state.app.night.is_over() { break }
+
+        screen = player.press("")
+        expect_no_surprises(player.state.app, screen)
+        expect_whole_chair_in_view(player.state.app, screen)
+        if player.state.app.night.forecast(:place) is :tips(_) { tipping_places += 1 }
+      }
+    }
+
+    _ = guide.press(guide.keys_for(move))
+  }
+
+  expect tipping_places > 0
 }

@@ -1,0 +1,58 @@
+// Plays a whole night in the built program, PROGRAM, on a terminal of its own.
+import exec
+import net
+import settings
+import tasks
+import extra/tui
+
+// A walk to the sea and back that src/planner.tests found. ^, v, < and > stand for the arrows.
+const walk = """
+  >a^^>>a^s>sww^a^^<aqvq>^e>a^a>wws^sqq>>a^a>wvwqvqss>a^a>>wvws^sqvq>a^a>>wwa^as^sqvq>>>aas^
+  swwqvq>>>s^>saawwqq>>>q>qwws^^sa^a>>ww>ssavvaqvq>>wvw>ssaaq^>q>>wwqvq>s>saa>>wwqvq>aas^s>q
+  >>>qq>qwwwwavv>v>>as^>>svv>ww>>eqvqsswwa^^>a>>qq>s^>>>swwa^a>>wwqq>ssaa>>q^>qww>a^as^s>qq>
+  a>avww>rq>qss>w>>w>aaqqss>w>>w>>ra>aqqssww>>q>>>qav>as^s>w^>>w>rsvvs>qqa>vawvw>v>avv>>as^s
+  s^<saa<^s^s<wv<wqqaa<<wwssqq<a^<a<<r>qq<s<ss>sa^awwaass<qqav<aww<ss<<rwwqqa^a<wws^s<qvqa^^
+  a^e<<s^swvwa^^<a<qq<<a^awws^^<s<qq<ww<ssaa<qq<ww<a^^aq^<qss<<wvvw<ssa^avqq<<wv<wqq^<s^saa<
+  <s^sa^<awvwqvq<^<ssaav<wv<<<wqvv<q<aa<s^^<<<s<w<<<wq^^q<sv<<saa<<wvv<wvqvv<q<s<<sa^a<<s^<s
+  w<wqvq^<aav<qvqwvw^svs<<aav<wvv<ws^svqvq<<w<w^a^^a<s^sqvq<a^av<w<<w^<qvq^s^<<<s<aa<vwv<w<^
+  sv<<saavqvqv<<w<w<
+  """
+
+fn with_arrows(keys: Str) -> Text {
+  keys.replace("^", "\x1b[A").replace("v", "\x1b[B").replace(">", "\x1b[C").replace("<", "\x1b[D")
+}
+
+// Plays the program's output on `screen`, which is a terminal emulator, until that shows `text`.
+fn wait_for(terminal: net.Conn, edit screen: tui.Pane, text: Str) {
+  while not screen.frame(0).text().contains(text) {
+    output = tasks.limit_waits(10s, () => terminal.next()) catch _ { none }
+    _ = screen.push(output else panic("it didn't show {text}, but {screen.frame(0).text()}"))
+  }
+}
+
+fn main() {
+  program = settings.program("PROGRAM") else panic("PROGRAM isn't set")
+  options = exec.Start {
+    input: :terminal,
+    output: :terminal,
+    rows: 24,
+    columns: 80,
+    input_permit: exec.any_input(),
+  }
+
+  :started(child) = exec.start(program, options) else panic("it didn't start")
+  terminal = Exec.stream(child, :input) else panic("it has no terminal")
+  var screen = tui.Pane.new(80, 24, 0)
+  wait_for(terminal, edit screen, "Press Space to play")
+  terminal.add(" ".bytes)
+  for line in walk.lines() { terminal.add(with_arrows(line).bytes) }
+  wait_for(terminal, edit screen, "Back under the table at 02:20")
+
+  terminal.add("nq".bytes)
+  wait_for(terminal, edit screen, "Over it goes!")
+  terminal.add("\x1by".bytes)
+
+  // Read to the end, since it can't end while the terminal's buffer is full.
+  while tasks.limit_waits(10s, () => terminal.next()) is not none {}
+  if not exec.wait_for_end(child) is :exited(0) { panic("it didn't end cleanly") }
+}
