@@ -78,14 +78,14 @@ fn draw_slide(edit frame: Frame, from: Cat, to: Cat) {
 }
 
 table slide_name(east: Int, south: Int) -> Str {
-  -1 | -1 => "↖ NW"
-  0  | -1 => "↑ N"
-  1  | -1 => "↗ NE"
-  -1 | 0  => "← W"
-  1  | 0  => "→ E"
-  -1 | 1  => "↙ SW"
-  0  | 1  => "↓ S"
-  1  | 1  => "↘ SE"
+  -1 | -1 => "↖"
+  0  | -1 => "↑"
+  1  | -1 => "↗"
+  -1 | 0  => "←"
+  1  | 0  => "→"
+  -1 | 1  => "↙"
+  0  | 1  => "↓"
+  1  | 1  => "↘"
   _  | _  => "stays"
 }
 

@@ -14,7 +14,7 @@ test "a leg that would tip says so, and where the cat would go, and what to do" 
     "│   · · @   │",
     "│   · o ·   │",
     "│   · · ·   │",
-    "│ cat ↗ NE  │",
+    "│ cat ↗     │",
     "╰─ try ↓ ───╯",
   ]
 }
