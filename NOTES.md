@@ -19,3 +19,23 @@
    cat will slide, and that is what happens.
 6. **Opening time.** I win only by reaching the sea and getting back under the table by opening time.
 7. **A fair night.** The walk can be done in time, and I can always back out of a bad stance.
+
+## Other rules
+- The seat is three cells square, and the cat lies on one of them. It weighs as much as the chair, so
+  their weight is halfway between the cat and the middle of the seat.
+- A foot can't cross the middle of the seat, in either direction.
+- A curb or a stair is 2 high, a high cobble is 1, and a lifted leg's corner sags by 1. So on level
+  ground the cat slides toward the lifted leg, and stays there when it's placed.
+- Only one leg is up at a time. While it is, the seat can't shift, and a brace can't change.
+- Only lifting or placing a leg can tip the chair. A shift or a release that would tip it is refused.
+- After a fall, the chair is as it was before that move. It ignores moves until Space is pressed.
+- A lifted foot swings by itself to the foothold that pins the fewest legs, and of those the furthest
+  toward the sea, or toward home once the sea is reached.
+- A lean needs wall along one whole side of the seat, and slides along that wall with it. A hook takes
+  the nearest cell of a railing, up to three cells from the middle of the seat and one along, and
+  stays on that cell. Either ends when the seat shifts out of its reach. There's one brace at a time.
+- Letting go of a brace by its key takes a minute too. Shifting, lifting and aiming take none.
+- Taking back the step that reached the sea means that the sea has to be reached again.
+- The chair is under the table when the middle of its seat is. Arriving at 07:00 exactly is in time.
+- In a terminal smaller than 80 by 24, no move can be made, since the cards wouldn't fit.
+- Nothing is saved.
