@@ -1,8 +1,9 @@
-import arrays
 import ./cat { Cat }
 import ./town { Street }
 
 fn at(x: Int, y: Int) -> Point { Point { x, y } }
+
+fn foot(x: Int, y: Int) -> Foot { Foot { cell: at(x, y), height: 5 } }
 
 fn town_of(plan: Str) -> Town { Town.new([Street { name: "Yard", plan }]) }
 
@@ -112,8 +113,7 @@ test "the cat's slide tips a chair that would have balanced on the line between 
 }
 
 test "the seat won't shift so far that the cat's weight is outside the feet" {
-  feet = [at(1, 1), at(3, 1), at(1, 5), at(3, 5)]
-  pose = Pose { seat: at(2, 3), feet: arrays.map(feet, cell => Foot { cell, height: 5 }) }
+  pose = Pose { seat: at(2, 3), feet: [foot(1, 1), foot(3, 1), foot(1, 5), foot(3, 5)] }
   expect Chair { pose }.attempt(yard(), :shift(:east)) is :stands(_)
 
   lopsided = Chair { pose: Pose { ..pose, cat: Cat { x: 1 } } }
@@ -157,7 +157,7 @@ test "a hook stays where it is as the seat shifts, until it's out of reach" {
 }
 
 test "the chair won't let go of what's keeping it up" {
-  feet = arrays.map([at(1, 3), at(5, 3), at(1, 5), at(5, 5)], cell => Foot { cell, height: 5 })
+  feet = [foot(1, 3), foot(5, 3), foot(1, 5), foot(5, 5)]
   pose = Pose { seat: at(3, 3), feet, cat: Cat { y: -1 }, brace: :lean(:north) }
   expect Chair { pose }.attempt(yard_with(".......", "#######"), :lean) == :refused(:would_tip)
 }
