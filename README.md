@@ -38,8 +38,9 @@ night's 480. NOTES.md has the finer rules.
 - **The cat.** It stays on the seat. When a leg is lifted or placed it slides one cell toward each
   lower side, as far as the rim, and never uphill. No other move makes it slide.
 - **The forecast.** A move does what its forecast says, and one that's refused changes nothing.
-- **Opening time.** The night is won exactly when a foot has stood in the surf, and the seat is under
-  the table with all four feet down, by 07:00. The clock never goes back during a night.
+- **Opening time.** The sea only counts as reached once a foot has stood in the surf. The night is won
+  exactly when it has been reached, and the seat is under the table with all four feet down, by 07:00.
+  The clock never goes back during a night.
 
 ## What's only tested
 - That the cards show the forecast, and that each key makes the move on its card. This is compared at
@@ -50,7 +51,8 @@ night's 480. NOTES.md has the finer rules.
   what each move costs.
 - Reading the street plans, the cards' suggestions, where a lifted foot first aims, and all drawing.
 
-Arithmetic and indexes that the compiler doesn't prove safe are checked at run time.
+Arithmetic and indexes that the compiler doesn't prove safe are checked at run time, and the proofs
+are about calls that pass those checks.
 
 ## The code
 The rules are in src/balance, pose, cat, chair and night, and know nothing of the screen. The town is
