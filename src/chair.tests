@@ -61,6 +61,23 @@ test "a foot can't be placed in a gap" {
     == :refused(:no_foothold(:gap))
 }
 
+// Steps onto a cell that has this mark in the plan.
+fn step_onto(mark: Char) -> Outcome {
+  town = yard_with(".......", "....{mark}..")
+  outcome(town, [:shift(:west), :lift(:north_east), :swing(at(4, 1)), :place])
+}
+
+test "a foot can hover over a slot, the gutter, flowers or deep water, but can't stand there" {
+  expect step_onto(':') == :refused(:no_foothold(:slot))
+  expect step_onto('v') == :refused(:no_foothold(:gutter))
+  expect step_onto('*') == :refused(:no_foothold(:flowers))
+  expect step_onto('~') == :refused(:no_foothold(:water))
+}
+
+test "paving, curbs, the road, cobbles, bars, stairs, sand and surf all hold a foot" {
+  expect step_onto(each(".Tc_oO+=sw".char_list())) is :stands(_)
+}
+
 test "a foot can't be placed on another foot" {
   moves: List<Move> = [
     :shift(:west),

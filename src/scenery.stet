@@ -78,3 +78,8 @@ test "every look fills its cell" {
   look = look_of(each(Ground.all))
   expect look.upper.char_count() == cell_width and look.lower.char_count() == cell_width
 }
+
+test "nothing black holds a foot, as the help says" {
+  ground = each(Ground.all)
+  expect not (ground.holds_foot and look_of(ground).paper == 16)
+}

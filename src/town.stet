@@ -22,6 +22,14 @@ pub table Ground | mark: Char | holds_foot: Bool | is_solid: Bool | bump: Int | 
   railing        | '-'        | false            | true           | 0         | "a railing"
 }
 
+// The claims about feet and the seat rely on these two columns, so a slip in a row has to fail
+// here.
+claim every ground: Ground {
+  ground.holds_foot == (ground is not :gutter | :gap | :slot | :flowers | :water | :wall | :railing)
+}
+
+claim every ground: Ground { ground.is_solid == (ground is :wall | :railing) }
+
 pub data Tile { ground: Ground, height: Int }
 
 // The advice is shown on the way out and on the way home.
