@@ -1,6 +1,9 @@
 // The chair, and the moves that it can make.
 import ./grid { Direction, Point }
-import ./pose { Foot, Leg, Pose, cat_slid, has_footing, has_real_brace, is_within_reach }
+import ./pose {
+  Foot, Leg, Pose, cat_slid, has_footing, has_real_brace, is_in_the_open, is_untangled,
+  is_within_reach,
+}
 import ./town { Ground, Town }
 
 pub type Chair { pub readonly pose: Pose }
@@ -8,6 +11,7 @@ pub type Chair { pub readonly pose: Pose }
   claim @pose.stands()
   // **Reach.**
   claim is_within_reach(@pose)
+  claim is_untangled(@pose)
 
 pub type Move =
   | lift(Leg)
@@ -36,6 +40,9 @@ pub type Outcome = stands(Chair) | tips(Pose) | refused(Refusal)
 pub fn Chair.standing_at(town: Town, seat: Point) -> Chair? {
   claim if result is some(chair) { has_footing(chair.pose, town) and chair.pose.brace is none }
   claim if result is some(chair) { chair.pose.seat == seat and chair.pose.lifted is none }
+  claim if result is some(chair) { is_in_the_open(chair.pose, town) }
+
+  if seat.square_around(1).any(cell => town.ground(cell).is_solid) { return none }
 
   feet = [
     spread_foot(town, seat, :north_west),
@@ -61,6 +68,10 @@ pub fn Chair.attempt(self, town: Town, move: Move) -> Outcome {
   claim if has_footing(@pose, town) and result is :stands(next) { has_footing(next.pose, town) }
   claim if has_real_brace(@pose, town) and result is :stands(next) {
     has_real_brace(next.pose, town)
+  }
+
+  claim if is_in_the_open(@pose, town) and result is :stands(next) {
+    is_in_the_open(next.pose, town)
   }
 
   // Only a leg can tip the chair, and only if its weight is then outside its supports.

@@ -104,6 +104,13 @@ test "neither the seat nor a foot passes through a wall" {
     == :refused(:blocked(:wall))
 }
 
+test "neither the seat nor a foot passes through a railing" {
+  town = yard_with(".......", "....-..")
+  expect outcome(town, [:shift(:north)]) == :refused(:blocked(:railing))
+  expect outcome(town, [:shift(:west), :lift(:north_east), :swing(at(4, 1))])
+    == :refused(:blocked(:railing))
+}
+
 test "the footholds are the cells in reach that hold a foot" {
   footholds = chair_after(yard(), [:shift(:west), :lift(:north_east)]).footholds(yard())
   expect footholds.size == 14 and footholds.has(at(5, 1)) and not footholds.has(at(4, 1))
@@ -111,6 +118,12 @@ test "the footholds are the cells in reach that hold a foot" {
 
 test "a chair can't start with a foot in a gap" {
   expect Chair.standing_at(yard(), at(2, 3)) is none
+}
+
+test "a chair can't start with its seat in a wall or a railing" {
+  town = yard_with(".......", each("..#....", "...#...", "....-.."))
+  expect Chair.standing_at(town, at(3, 2)) is none
+  expect Chair.standing_at(town, at(3, 3)) is not none
 }
 
 test "on level ground, the cat slides toward the lifted leg, and stays there when it's placed" {

@@ -12,9 +12,25 @@ pub fn Point.length_squared(self) -> Int { @x * @x + @y * @y }
 
 // Returns the points that are at most `radius` away on each axis, row by row.
 pub fn Point.square_around(self, radius: Int) -> List<Point> {
+  claim every point: Point {
+    result.has(point) == (-radius <= point.x - @x <= radius and -radius <= point.y - @y <= radius)
+  }
+
   var points = List<Point>()
-  for y in -radius..=radius {
-    for x in -radius..=radius { points.push(@plus(Point { x, y })) }
+  for y in -radius..radius + 1 {
+    invariant every point: Point {
+      points.has(point) == (-radius <= point.x - @x <= radius and -radius <= point.y - @y < y)
+    }
+
+    spec rows_above = points
+    for x in -radius..radius + 1 {
+      invariant every point: Point {
+        points.has(point)
+          == (rows_above.has(point) or (point.y - @y == y and -radius <= point.x - @x < x))
+      }
+
+      points.push(@plus(Point { x, y }))
+    }
   }
 
   points

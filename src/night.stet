@@ -1,6 +1,6 @@
 // One night out: the clock, the way to the sea and back, and what a fall costs.
 import ./chair { Chair, Move, Outcome }
-import ./pose { Leg, Pose, has_footing, has_real_brace }
+import ./pose { Leg, Pose, has_footing, has_real_brace, is_in_the_open }
 import ./town { Town }
 
 // Minutes from midnight to closing time, and from then to opening time.
@@ -33,7 +33,7 @@ pub type Night {
   }
 
 spec fn is_grounded(pose: Pose, town: Town) -> Bool {
-  has_footing(pose, town) and has_real_brace(pose, town)
+  has_footing(pose, town) and has_real_brace(pose, town) and is_in_the_open(pose, town)
 }
 
 pub fn Night.new(take town: Town) -> Night {
