@@ -4,6 +4,7 @@ import ./pose {
   Foot, Leg, Pose, cat_slid, has_footing, has_real_brace, is_in_the_open, is_untangled,
   is_within_reach,
 }
+import ./rulebook { leads_to }
 import ./town { Ground, Town }
 
 pub type Chair { pub readonly pose: Pose }
@@ -73,6 +74,10 @@ pub fn Chair.attempt(self, town: Town, move: Move) -> Outcome {
   claim if is_in_the_open(@pose, town) and result is :stands(next) {
     is_in_the_open(next.pose, town)
   }
+
+  // A move changes what it's meant to, and nothing else.
+  claim if result is :stands(next) { leads_to(@pose, town, move, next.pose) }
+  claim if result is :tips(fallen) { leads_to(@pose, town, move, fallen) }
 
   // Only a leg can tip the chair, and only if its weight is then outside its supports.
   claim if result is :tips(fallen) { (move is :lift(_) | :place) and not fallen.stands() }

@@ -64,6 +64,8 @@ pub fn Pose.cells_along(self, side: Direction, distance: Int) -> [Point; 3] {
 }
 
 pub fn Pose.can_brace(self, town: Town, brace: Brace) -> Bool {
+  claim result == is_at_hand(self, town, brace)
+
   match brace {
     :lean(side) => @cells_along(side, 2).all(cell => town.ground(cell) is :wall)
     :hook(cell) =>
@@ -72,11 +74,24 @@ pub fn Pose.can_brace(self, town: Town, brace: Brace) -> Bool {
 }
 
 pub fn Pose.wall_beside(self, town: Town) -> Brace? {
+  claim if result is some(brace) { brace is :lean(side) and has_wall_along(self, town, side) }
+  claim if result is none {
+    every side: Direction { not has_wall_along(self, town, side) }
+  }
+
   side = try Direction.all.first_where(each => @can_brace(town, :lean(each)))
   :lean(side)
 }
 
 pub fn Pose.nearest_railing(self, town: Town) -> Brace? {
+  claim if result is some(brace) {
+    brace is :hook(cell) and is_nearest_railing(self, town, cell)
+  }
+
+  claim if result is none {
+    every cell: Point { not is_railing_in_reach(self, town, cell) }
+  }
+
   within_reach = @seat.square_around(3).filter(cell => @can_brace(town, :hook(cell)))
   :hook(try within_reach.min_by(cell => cell.minus(@seat).length_squared()))
 }
@@ -103,17 +118,12 @@ pub fn Pose.supports(self) -> List<Point> {
 
 // The supports are the feet that are down, the wall along the seat's side, and the hook.
 spec fn is_support(pose: Pose, cell: Point) -> Bool {
-  spec x = cell.x - pose.seat.x
-  spec y = cell.y - pose.seat.y
   (any leg: Leg {
     pose.lifted != some(leg) and pose.feet[Int(leg)].cell == cell
   })
     or match pose.brace {
       none => false
-      some(:lean(:north)) => y == -2 and -1 <= x <= 1
-      some(:lean(:south)) => y == 2 and -1 <= x <= 1
-      some(:lean(:west)) => x == -2 and -1 <= y <= 1
-      some(:lean(:east)) => x == 2 and -1 <= y <= 1
+      some(:lean(side)) => is_beside(pose.seat, side, cell)
       some(:hook(hooked)) => cell == hooked
     }
 }
@@ -226,13 +236,46 @@ pub spec fn has_footing(pose: Pose, town: Town) -> Bool {
 
 // What the chair leans on is a wall, and what it hooks is a railing within reach.
 pub spec fn has_real_brace(pose: Pose, town: Town) -> Bool {
-  match pose.brace {
-    none => true
-    some(:lean(side)) => every cell in pose.cells_along(side, 2) { town.ground(cell) is :wall }
-    some(:hook(cell)) => {
-      spec x = cell.x - pose.seat.x
-      spec y = cell.y - pose.seat.y
-      town.ground(cell) is :railing and x * x + y * y <= 10
+  if pose.brace is some(brace) { is_at_hand(pose, town, brace) } else { true }
+}
+
+pub spec fn is_at_hand(pose: Pose, town: Town, brace: Brace) -> Bool {
+  match brace {
+    :lean(side) => has_wall_along(pose, town, side)
+    :hook(cell) => is_railing_in_reach(pose, town, cell)
+  }
+}
+
+pub spec fn has_wall_along(pose: Pose, town: Town, side: Direction) -> Bool {
+  every cell: Point {
+    if is_beside(pose.seat, side, cell) { town.ground(cell) is :wall }
+  }
+}
+
+// Whether a cell is one of the three that touch this side of the seat.
+spec fn is_beside(seat: Point, side: Direction, cell: Point) -> Bool {
+  spec x = cell.x - seat.x
+  spec y = cell.y - seat.y
+  match side {
+    :north => y == -2 and -1 <= x <= 1
+    :south => y == 2 and -1 <= x <= 1
+    :west => x == -2 and -1 <= y <= 1
+    :east => x == 2 and -1 <= y <= 1
+  }
+}
+
+pub spec fn is_railing_in_reach(pose: Pose, town: Town, cell: Point) -> Bool {
+  town.ground(cell) is :railing and distance_squared(pose.seat, cell) <= 10
+}
+
+pub spec fn is_nearest_railing(pose: Pose, town: Town, cell: Point) -> Bool {
+  is_railing_in_reach(pose, town, cell) and every other: Point {
+    if is_railing_in_reach(pose, town, other) {
+      distance_squared(pose.seat, cell) <= distance_squared(pose.seat, other)
     }
   }
+}
+
+spec fn distance_squared(from: Point, to: Point) -> Int {
+  (to.x - from.x) * (to.x - from.x) + (to.y - from.y) * (to.y - from.y)
 }
