@@ -1,10 +1,10 @@
 // The chair, and the moves that it can make.
 import ./grid { Direction, Point }
 import ./pose {
-  Foot, Leg, Pose, cat_slid, has_footing, has_real_brace, is_in_the_open, is_untangled,
+  Foot, Leg, Pose, cat_slid, has_footing, has_real_brace, is_balanced, is_in_the_open, is_untangled,
   is_within_reach,
 }
-import ./rulebook { leads_to }
+import ./rulebook { is_allowed, leads_to, swing_keeps_balance }
 import ./town { Ground, Town }
 
 pub type Chair { pub readonly pose: Pose }
@@ -75,6 +75,14 @@ pub fn Chair.attempt(self, town: Town, move: Move) -> Outcome {
     is_in_the_open(next.pose, town)
   }
 
+  // A move that's allowed is only ever refused because the chair wouldn't stand after it.
+  claim is_allowed(@pose, town, move) == (result is :stands(_) | :tips(_) | :refused(:would_tip))
+  claim if result is :refused(:would_tip) {
+    (move is :shift(_) | :lean | :hook) and any after: Pose {
+      leads_to(@pose, town, move, after) and not is_balanced(after)
+    }
+  }
+
   // A move changes what it's meant to, and nothing else.
   claim if result is :stands(next) { leads_to(@pose, town, move, next.pose) }
   claim if result is :tips(fallen) { leads_to(@pose, town, move, fallen) }
@@ -100,6 +108,7 @@ pub fn Chair.attempt(self, town: Town, move: Move) -> Outcome {
   var pose = moved(@pose, town, move) catch reason { return :refused(reason) }
   jolts = move is :lift(_) | :place
   if jolts { pose.cat = pose.cat.slid(pose.tilt()) }
+  proof swing_keeps_balance(@pose, town, move, pose)
   if pose.stands() { return :stands(Chair { pose }) }
   if jolts { :tips(pose) } else { :refused(:would_tip) }
 }
@@ -109,6 +118,8 @@ spec fn is_lift_of(before: Pose, leg: Leg, after: Pose) -> Bool {
 }
 
 fn moved(pose: Pose, town: Town, move: Move) -> Pose {
+  claim succeeds == is_allowed(pose, town, move)
+
   match move {
     :lift(leg) => lifted(pose, leg)
     :swing(cell) => swung(pose, town, cell)
@@ -150,6 +161,9 @@ fn footing_refusal(pose: Pose, town: Town, leg: Leg, cell: Point) -> Refusal? {
 }
 
 fn shifted(take pose: Pose, town: Town, direction: Direction) -> Pose {
+  claim succeeds == is_allowed(old pose, town, :shift(direction)) by { cases direction }
+  claim if succeeds and is_in_the_open(old pose, town) { is_in_the_open(result, town) }
+
   if pose.lifted is not none { fail Refusal.leg_is_up }
   pose.seat = pose.seat.plus(direction.step)
   for cell in pose.cells_along(direction, 1) {

@@ -117,7 +117,7 @@ pub fn Pose.supports(self) -> List<Point> {
 }
 
 // The supports are the feet that are down, the wall along the seat's side, and the hook.
-spec fn is_support(pose: Pose, cell: Point) -> Bool {
+pub spec fn is_support(pose: Pose, cell: Point) -> Bool {
   (any leg: Leg {
     pose.lifted != some(leg) and pose.feet[Int(leg)].cell == cell
   })
@@ -152,6 +152,7 @@ pub fn Pose.holds(self, weight: Point) -> Bool {
 
 pub fn Pose.stands(self) -> Bool {
   claim result == not any heading: Heading { is_overhanging(self, @supports(), heading) }
+  claim result == is_balanced(self)
 
   @holds(@weight())
 }
@@ -160,6 +161,15 @@ pub fn Pose.stands(self) -> Bool {
 // the cat is further out than every support.
 spec fn is_overhanging(pose: Pose, supports: [Point], heading: Heading) -> Bool {
   every cell in supports { lead(pose, cell, heading) > 0 }
+}
+
+// The same rule with no code in it, so that a claim can ask it of a pose that's never built.
+pub spec fn is_balanced(pose: Pose) -> Bool {
+  not any heading: Heading {
+    every cell: Point {
+      if is_support(pose, cell) { lead(pose, cell, heading) > 0 }
+    }
+  }
 }
 
 spec fn lead(pose: Pose, cell: Point, heading: Heading) -> Int {
@@ -203,7 +213,7 @@ pub spec fn is_untangled(pose: Pose) -> Bool {
   every leg: Leg { is_on_own_side(pose, leg, pose.feet[Int(leg)].cell) }
 }
 
-pub spec fn is_on_own_side(pose: Pose, leg: Leg, cell: Point) -> Bool {
+spec fn is_on_own_side(pose: Pose, leg: Leg, cell: Point) -> Bool {
   match leg {
     :north_west => cell.x <= pose.seat.x and cell.y <= pose.seat.y
     :north_east => cell.x >= pose.seat.x and cell.y <= pose.seat.y
@@ -253,7 +263,7 @@ pub spec fn has_wall_along(pose: Pose, town: Town, side: Direction) -> Bool {
 }
 
 // Whether a cell is one of the three that touch this side of the seat.
-spec fn is_beside(seat: Point, side: Direction, cell: Point) -> Bool {
+pub spec fn is_beside(seat: Point, side: Direction, cell: Point) -> Bool {
   spec x = cell.x - seat.x
   spec y = cell.y - seat.y
   match side {
