@@ -7,6 +7,9 @@
   key, which lifts it and then places it. The arrows also shift the seat and aim a lifted foot, since
   a player couldn't otherwise choose a foothold or take the weight off a leg.
 - Does the night pass in real time? Here it doesn't: moves take minutes, and thinking is free.
+- Should the seat still be able to shift at 07:00 exactly? Here it can't: the night ends on the move
+  that strikes the hour. Being home then would count, but the seat only gets under the table by a
+  shift, so in this town the latest win is at 06:59.
 
 ## Rules that must always hold
 1. **Balance.** The chair stands exactly when the weight of chair and cat together is within its
@@ -36,6 +39,6 @@
   stays on that cell. Either ends when the seat shifts out of its reach. There's one brace at a time.
 - Letting go of a brace by its key takes a minute too. Shifting, lifting and aiming take none.
 - Taking back the step that reached the sea means that the sea has to be reached again.
-- The chair is under the table when the middle of its seat is. Arriving at 07:00 exactly is in time.
+- The chair is under the table when the middle of its seat is.
 - In a terminal smaller than 80 by 24, no move can be made, since the cards wouldn't fit.
 - Nothing is saved.

@@ -82,6 +82,13 @@ pub fn Night.play(edit self, move: Move) -> Outcome {
   claim @chair == if result is :stands(next) { next } else { old @chair }
   claim @falls == old @falls + if result is :tips(_) { 1 } else { 0 }
 
+  // A step or a brace takes a minute, a fall takes a quarter of an hour, and the rest are free.
+  claim @minutes - old @minutes == match result {
+    :stands(_) => if move is :place | :lean | :hook { 1 } else { 0 }
+    :tips(_) => 15
+    :refused(_) => 0
+  }
+
   claim @minutes >= old @minutes and @town == old @town
   claim if result is :refused(_) { self == old self }
   claim @has_seen_sea

@@ -30,6 +30,17 @@ test "home at opening time is in time, and a minute later isn't" {
   expect Night { ..night, minutes: 481 }.phase() == :late
 }
 
+// NOTES.md has an open question about this.
+test "the step that strikes opening time ends the night, even one shift from the table" {
+  var night = Night { ..by_the_sea(), minutes: 478 }
+  night.play_all(over_the_surf + [:place, :shift(:east)])
+  expect night.phase() == :home and night.minutes == 479
+
+  night = Night { ..by_the_sea(), minutes: 479 }
+  night.play_all(over_the_surf + [:place])
+  expect night.phase() == :late and night.minutes == 480
+}
+
 test "a chair that never leaves the table hasn't won" {
   expect Night { ..by_the_sea(), minutes: 479 }.phase() == :outward
   expect Night { ..by_the_sea(), minutes: 480 }.phase() == :late
