@@ -18,6 +18,25 @@ test "at the start, one shift frees any leg" {
   expect way_to_lift(chair_after(town, way), town, leg) == some([])
 }
 
+// With no step to take back, these are all the stances that the chair can be in.
+test "no shift or brace before the first step can pin a leg" {
+  town = streets.seaside_town()
+  for chair in adjusted(chair_after(town, []), town) { expect pinned_count(chair, town) == 0 }
+}
+
+fn adjusted(start: Chair, town: Town) -> List<Chair> {
+  var found: List<Chair> = [start], index = 0
+  while index < found.size {
+    for move in Direction.all.map(direction => Move.shift(direction)) + [:lean, :hook] {
+      if found[index].attempt(town, move) is :stands(next) { found.push_unique(next) }
+    }
+
+    index += 1
+  }
+
+  found
+}
+
 test "a long stride with one leg pins the leg beside it" {
   town = streets.seaside_town()
   stretched = chair_after(town, [:shift(:east), :lift(:south_west), :swing(at(5, 7)), :place])

@@ -1,6 +1,7 @@
 // One night out: the clock, the way to the sea and back, and what a fall costs.
 import ./chair { Chair, Move, Outcome }
 import ./pose { Leg, Pose, has_footing, has_real_brace, is_in_the_open }
+import ./rulebook { has_free_leg }
 import ./town { Town }
 
 // Minutes from midnight to closing time, and from then to opening time.
@@ -26,6 +27,10 @@ pub type Night {
   // **Footing.**
   claim is_grounded(@chair.pose, @town)
   claim every stance in @past { is_grounded(stance.chair.pose, @town) }
+  // **A fair night.** A lifted leg can always be put back, and going back always gives a stance
+  // from which a leg can be lifted without a fall.
+  claim @chair.pose.lifted is none or @past.size > 0
+  claim every stance in @past { has_free_leg(stance.chair.pose, @town) }
   // The sea stays seen from one stance to the next, so going back can't be what first sees it.
   claim every stance in @past { @has_seen_sea or not stance.has_seen_sea }
   claim every i in 0..@past.size {
@@ -37,7 +42,7 @@ spec fn is_grounded(pose: Pose, town: Town) -> Bool {
 }
 
 pub fn Night.new(take town: Town) -> Night {
-  claim result.minutes == 0 and not result.has_seen_sea
+  claim result.minutes == 0 and not result.has_seen_sea and result.past.size == 0
 
   chair = Chair.standing_at(town, town.home()) else panic("there's no room under the table")
   Night { town, chair }
@@ -89,6 +94,14 @@ pub fn Night.play(edit self, move: Move) -> Outcome {
     :refused(_) => 0
   }
 
+  // Each lift remembers the stance before it, and no move forgets one.
+  claim @past
+    == if move is :lift(_) and result is :stands(_) {
+      old @past + [Stance { chair: old @chair, has_seen_sea: old @has_seen_sea }]
+    } else {
+      old @past
+    }
+
   claim @minutes >= old @minutes and @town == old @town
   claim if result is :refused(_) { self == old self }
   claim @has_seen_sea
@@ -128,7 +141,15 @@ pub table minutes_for(move: Move) -> Size {
 pub fn Night.take_back(edit self) -> Bool {
   require not @is_over()
 
-  claim @minutes == old @minutes and @town == old @town
+  claim result == ((old @past).size > 0)
+  claim if result {
+    old @past == @past + [Stance { chair: @chair, has_seen_sea: @has_seen_sea }]
+      and has_free_leg(@chair.pose, @town)
+  } else {
+    self == old self
+  }
+
+  claim @minutes == old @minutes and @falls == old @falls and @town == old @town
   claim old @has_seen_sea or not @has_seen_sea
 
   stance = @past.pop() else return false

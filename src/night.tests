@@ -61,4 +61,21 @@ test "taking back a step forgets the sea that it reached, and keeps the time tha
   expect night.chair == by_the_sea().chair and night.phase() == :outward and night.minutes == 1
 }
 
+test "steps are taken back one at a time, each to just before its lift, and a fall isn't one" {
+  var night = by_the_sea()
+  night.play_all([:shift(:west)])
+  first = night.chair
+  night.play_all([:lift(:south_east), :swing(Point { x: 5, y: 4 }), :place])
+  second = night.chair
+  night.play_all([:lift(:north_east), :swing(Point { x: 5, y: 2 }), :place])
+  third = night.chair
+  expect night.play(:lift(:north_west)) is :tips(_)
+  night.play_all([:lift(:north_east)])
+
+  expect night.take_back() and night.chair == third and night.has_seen_sea
+  expect night.take_back() and night.chair == second and not night.has_seen_sea
+  expect night.take_back() and night.chair == first
+  expect not night.take_back() and night.minutes == 17
+}
+
 expect [0, 59, 60, 480].map(minutes => time_after(minutes)) == ["23:00", "23:59", "00:00", "07:00"]

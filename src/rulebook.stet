@@ -106,6 +106,13 @@ spec fn is_next_cell(from: Point, direction: Direction, to: Point) -> Bool {
   }
 }
 
+// Whether all four feet are down, and the chair would still stand with one of them lifted.
+pub spec fn has_free_leg(pose: Pose, town: Town) -> Bool {
+  pose.lifted is none and any after: Pose {
+    after.lifted is some(leg) and leads_to(pose, town, :lift(leg), after) and is_balanced(after)
+  }
+}
+
 // A foot in the air neither weighs nor holds anything.
 pub proof fn swing_keeps_balance(before: Pose, town: Town, move: Move, after: Pose) {
   claim if move is :swing(_) and leads_to(before, town, move, after) and is_balanced(before) {
