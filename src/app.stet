@@ -1,9 +1,10 @@
 // What the player can do, and what the interface remembers between keys.
-import ./chair { Move, Refusal }
+import ./chair { Move, Outcome, Refusal }
 import ./gait
 import ./grid { Direction, Point }
-import ./night { Night }
+import ./night { Night, fall_minutes, is_step_back, keeps_past, minutes_for }
 import ./pose { Leg, Pose }
+import ./rulebook { is_next_cell, leads_to }
 import ./town { Town }
 
 pub type Command = leg(Leg) | arrow(Direction) | lean | hook | take_back | get_up
@@ -41,10 +42,32 @@ pub fn App.has_fallen(self) -> Bool { @notice is some(:fell(_)) }
 
 // The move that a leg's key makes. The leg's card forecasts this same move.
 pub fn App.move_for(self, leg: Leg) -> Move {
+  claim if @night.chair.pose.lifted == some(leg) { result == :place } else { result == :lift(leg) }
+
   if @night.chair.pose.lifted == some(leg) { :place } else { :lift(leg) }
 }
 
 pub fn App.obey(edit self, command: Command) {
+  // **No surprises.** This is all that a command does.
+  claim if (old @night).is_over() or (old @notice is some(:fell(_)) and command != :get_up) {
+    self == old self
+  } else {
+    match command {
+      :leg(leg) => {
+        move = (old self).move_for(leg)
+        comes_true(old self, move, (old @night).forecast(move), self)
+      }
+      :arrow(direction) => {
+        move = (old self).arrow_move(direction)
+        comes_true(old self, move, (old @night).forecast(move), self)
+      }
+      :lean => comes_true(old self, :lean, (old @night).forecast(:lean), self)
+      :hook => comes_true(old self, :hook, (old @night).forecast(:hook), self)
+      :take_back => goes_back(old self, self)
+      :get_up => @night == old @night and @notice is none
+    }
+  }
+
   // A fallen chair ignores other commands, so that keys typed ahead can't tip it again.
   if @night.is_over() or (@has_fallen() and command != :get_up) { return }
 
@@ -61,7 +84,37 @@ pub fn App.obey(edit self, command: Command) {
   if @night.chair.pose.lifted is none { @anchor = sum_of_feet(@night.chair.pose) }
 }
 
+// Whether a move turned out as `forecast` said. After a lift, the foot may also have been aimed.
+spec fn comes_true(before: App, move: Move, forecast: Outcome, after: App) -> Bool {
+  (was, now) = (before.night, after.night)
+  now.town == was.town and keeps_past(was, move, forecast, now) and match forecast {
+    :stands(next) => (now.chair == next
+        or (move is :lift(leg)
+          and leads_to(next.pose, now.town, :swing(now.chair.pose.foot(leg).cell), now.chair.pose)))
+      and (after.notice is none | some(:reached_the_sea))
+      and now.minutes == was.minutes + minutes_for(move)
+      and now.falls == was.falls
+    :tips(fallen) => now.chair == was.chair
+      and after.notice == some(:fell(fallen))
+      and now.minutes == was.minutes + fall_minutes
+      and now.falls == was.falls + 1
+    :refused(reason) => now == was and after.notice == some(:refused(reason))
+  }
+}
+
+spec fn goes_back(before: App, after: App) -> Bool {
+  if before.night.has_past() {
+    is_step_back(before.night, after.night)
+      and after.night.minutes == before.night.minutes
+      and after.notice == some(:took_back)
+  } else {
+    after.night == before.night and after.notice == some(:nothing_to_take_back)
+  }
+}
+
 fn App.press_leg(edit self, leg: Leg) {
+  proved require not @night.is_over()
+
   move = @move_for(leg)
   @play(move)
   has_lifted = move is :lift(_) and @notice is none
@@ -71,6 +124,12 @@ fn App.press_leg(edit self, leg: Leg) {
 }
 
 fn App.arrow_move(self, direction: Direction) -> Move {
+  claim if @night.chair.pose.lifted is some(leg) {
+    result is :swing(cell) and is_next_cell(@night.chair.pose.foot(leg).cell, direction, cell)
+  } else {
+    result == :shift(direction)
+  }
+
   pose = @night.chair.pose
   if pose.lifted is some(leg) {
     :swing(pose.foot(leg).cell.plus(direction.step))
@@ -80,6 +139,9 @@ fn App.arrow_move(self, direction: Direction) -> Move {
 }
 
 fn App.play(edit self, move: Move) {
+  // Otherwise the swing after a lift could panic, and the lift would be undone.
+  proved require not @night.is_over()
+
   had_seen_sea = @night.has_seen_sea
   match @night.play(move) {
     :stands(_) => if @night.has_seen_sea and not had_seen_sea { @notice = :reached_the_sea }

@@ -42,6 +42,11 @@ pub fn is_stuck(chair: Chair, town: Town) -> Bool {
 // Returns the foothold that a lifted foot swings to by itself. The longest stride often pins the
 // legs behind it, so this pins the fewest, then goes furthest, and then keeps the stance wide.
 pub fn first_aim(chair: Chair, town: Town, heading: Direction) -> Point? {
+  // A player who presses a leg's key twice doesn't fall because of where the foot was aimed.
+  claim if result is some(cell) {
+    chair.attempt(town, :swing(cell)) is :stands(over) and over.attempt(town, :place) is :stands(_)
+  }
+
   leg = try chair.pose.lifted
   wide = chair.pose.seat.plus(leg.corner.times(2))
   chair.footholds(town).min_by(cell => {

@@ -42,7 +42,7 @@ spec fn is_grounded(pose: Pose, town: Town) -> Bool {
 }
 
 pub fn Night.new(take town: Town) -> Night {
-  claim result.minutes == 0 and not result.has_seen_sea and result.past.size == 0
+  claim result.minutes == 0 and not result.has_seen_sea and not result.has_past()
 
   chair = Chair.standing_at(town, town.home()) else panic("there's no room under the table")
   Night { town, chair }
@@ -94,14 +94,7 @@ pub fn Night.play(edit self, move: Move) -> Outcome {
     :refused(_) => 0
   }
 
-  // Each lift remembers the stance before it, and no move forgets one.
-  claim @past
-    == if move is :lift(_) and result is :stands(_) {
-      old @past + [Stance { chair: old @chair, has_seen_sea: old @has_seen_sea }]
-    } else {
-      old @past
-    }
-
+  claim keeps_past(old self, move, result, self)
   claim @minutes >= old @minutes and @town == old @town
   claim if result is :refused(_) { self == old self }
   claim @has_seen_sea
@@ -131,6 +124,22 @@ pub fn Night.play(edit self, move: Move) -> Outcome {
   outcome
 }
 
+// Each lift remembers the stance before it, and no move forgets one.
+pub spec fn keeps_past(before: Night, move: Move, outcome: Outcome, after: Night) -> Bool {
+  if move is :lift(_) and outcome is :stands(_) {
+    is_step_back(after, before)
+  } else {
+    after.past == before.past
+  }
+}
+
+// Whether `to` is in the last stance that `from` remembers, and remembers all the earlier ones.
+pub spec fn is_step_back(from: Night, to: Night) -> Bool {
+  from.past == to.past + [Stance { chair: to.chair, has_seen_sea: to.has_seen_sea }]
+}
+
+pub spec fn Night.has_past(self) -> Bool { @past.size > 0 }
+
 pub table minutes_for(move: Move) -> Size {
   :place or :lean or :hook           => 1
   :lift(_) or :swing(_) or :shift(_) => 0
@@ -141,14 +150,9 @@ pub table minutes_for(move: Move) -> Size {
 pub fn Night.take_back(edit self) -> Bool {
   require not @is_over()
 
-  claim result == ((old @past).size > 0)
-  claim if result {
-    old @past == @past + [Stance { chair: @chair, has_seen_sea: @has_seen_sea }]
-      and has_free_leg(@chair.pose, @town)
-  } else {
-    self == old self
-  }
-
+  claim result == (old self).has_past()
+  claim if result { is_step_back(old self, self) } else { self == old self }
+  claim if result { has_free_leg(@chair.pose, @town) }
   claim @minutes == old @minutes and @falls == old @falls and @town == old @town
   claim old @has_seen_sea or not @has_seen_sea
 

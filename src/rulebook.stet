@@ -97,7 +97,7 @@ spec fn moves_one_foot(before: Pose, leg: Leg, foot: Foot, after: Pose) -> Bool 
   }
 }
 
-spec fn is_next_cell(from: Point, direction: Direction, to: Point) -> Bool {
+pub spec fn is_next_cell(from: Point, direction: Direction, to: Point) -> Bool {
   match direction {
     :north => to.x == from.x and to.y == from.y - 1
     :south => to.x == from.x and to.y == from.y + 1
