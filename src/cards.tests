@@ -36,3 +36,21 @@ test "a leg that no shift would free is called pinned" {
   ]
   expect card(after(stride), :north_west).text().contains("pinned")
 }
+
+test "each of the eight slides has its own arrow, wherever the cat starts" {
+  arrows = [["↖", "↑", "↗"], ["←", "stays", "→"], ["↙", "↓", "↘"]]
+  (from, to) =
+    (Cat { x: each(-1, 0, 1), y: each(-1, 0, 1) }, Cat { x: each(-1, 0, 1), y: each(-1, 0, 1) })
+  (east, south) = (to.x - from.x, to.y - from.y)
+  if east.abs() > 1 or south.abs() > 1 { return }  // The cat slides one cell at a time.
+
+  var seat = [["·", "·", "·"], ["·", "·", "·"], ["·", "·", "·"]]
+  seat[from.y + 1][from.x + 1] = "o"
+  seat[to.y + 1][to.x + 1] = "@"
+
+  var frame = Frame.new((card_width, card_height))
+  draw_slide(edit frame, from, to)
+  text = frame.text()
+  for y, row in seat { expect text.lines()[2 + y].trim() == row.join(" ") }
+  expect text.lines()[5].trim() == "cat {arrows[south + 1][east + 1]}"
+}

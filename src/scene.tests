@@ -1,10 +1,16 @@
 import ./app { Command }
+import ./grid { Direction }
 import ./streets
 
-fn frame_after(commands: [Command], size: (Int, Int) = (54, 19)) -> Frame {
-  var state = App.new(streets.seaside_town()), frame = Frame.new(size)
+fn after(commands: [Command]) -> App {
+  var state = App.new(streets.seaside_town())
   for command in commands { state.obey(command) }
-  draw(edit frame, state)
+  state
+}
+
+fn frame_after(commands: [Command], size: (Int, Int) = (54, 19)) -> Frame {
+  var frame = Frame.new(size)
+  draw(edit frame, after(commands))
   frame
 }
 
@@ -49,15 +55,21 @@ test "a fall wakes the cat" {
   expect frame_after([:leg(:north_east)]).text().contains("^O.O^")
 }
 
-fn paper_under_weight(commands: [Command]) -> Color {
+fn paper_under(text: Str, commands: [Command]) -> Color {
   runs = frame_after(commands).runs().flat_map(row => row)
-  weight = runs.first_where(run => run.text.contains("◆")) else panic("there's no weight")
-  weight.style.background
+  found = runs.first_where(run => run.text.contains(text)) else panic("{text} isn't drawn")
+  found.style.background
+}
+
+test "a foot on the map is green if it can be lifted, and red if that would tip the chair" {
+  (shift, leg) = (Command.arrow(each(Direction.all)), each(Leg.all))
+  falls = after([shift, :leg(leg)]).has_fallen()
+  expect paper_under("[{key_of(leg)}]", [shift]) == :numbered(if falls { 203 } else { 120 })
 }
 
 test "the weight is on the green patch while the chair stands, and off the red one when it falls" {
-  expect paper_under_weight([:arrow(:west), :leg(:north_east)]) == :numbered(29)
-  expect paper_under_weight([:leg(:north_east)]) == :numbered(61)  // This is the table's color.
+  expect paper_under("◆", [:arrow(:west), :leg(:north_east)]) == :numbered(29)
+  expect paper_under("◆", [:leg(:north_east)]) == :numbered(61)  // This is the table's color.
 }
 
 test "a map of any size can be drawn" (columns: u8, rows: u8, commands: List<Command>) {

@@ -58,27 +58,49 @@ fn Player.keys_for(self, move: Move) -> Text {
   }
 }
 
-// Reads a leg's card off the screen, and returns its verdict and the cell that has the @.
-fn read_card(screen: Str, leg: Leg) -> (Text, Point?) {
+// What a leg's card says. `cat_now` and `cat_next` are the cells that have the o and the @.
+data Card { title: Text, verdict: Text, cat_now: Point?, cat_next: Point?, slide: Text }
+
+fn read_card(screen: Str, leg: Leg) -> Card {
   (left, top) = (if leg.corner.x < 0 { 54 } else { 67 }, if leg.corner.y < 0 { 2 } else { 9 })
-  rows = screen.lines().map(line => line.char_list())
-  verdict = rows[top + 1][left + 2..left + 11].map(char => "{char}").join("")
-  cells = Point { x: 0, y: 0 }.square_around(1)
-  cat = cells.filter(cell => rows[top + 3 + cell.y][left + 6 + 2 * cell.x] == '@').first()
-  (verdict.trim(), cat)
+  rows = screen.lines()[top..top + 7].map(line => copy line.char_list()[left + 1..left + 12])
+  Card {
+    title: words_in(rows[0]),
+    verdict: words_in(rows[1]),
+    cat_now: cell_marked(rows, 'o'),
+    cat_next: cell_marked(rows, '@'),
+    slide: words_in(rows[5]),
+  }
+}
+
+fn words_in(row: [Char]) -> Text { row.map(char => "{char}").join("").replace("─", "").trim() }
+
+fn cell_marked(rows: [List<Char>], mark: Char) -> Point? {
+  Point { x: 0, y: 0 }.square_around(1)
+    .first_where(cell => rows[3 + cell.y][5 + 2 * cell.x] == mark)
 }
 
 // Presses each leg's key in a copy of the game, and compares what happens with what the screen
 // said.
 fn expect_no_surprises(app: App, screen: Str) {
+  arrows = [["↖", "↑", "↗"], ["←", "stays", "→"], ["↙", "↓", "↘"]]
   for leg in Leg.all {
-    (verdict, cat) = read_card(screen, leg)
+    card = read_card(screen, leg)
+    action = if app.shown_pose().lifted == some(leg) { "place" } else { "lift" }
+    expect card.title == "{["Q", "W", "A", "S"][Int(leg)]} {action}"
+
     var next = copy app
     next.obey(:leg(leg))
-    is_refused = next.notice is some(:refused(_))
-    expect (verdict == "TIPS") == next.has_fallen()
-    expect (verdict == "holds") == not (next.has_fallen() or is_refused)
-    expect cat == if is_refused { none } else { some(next.shown_pose().cat.offset()) }
+    if next.notice is some(:refused(_)) {
+      expect card.verdict is "waits" | "too steep" | "no hold"
+      expect card.cat_next is none and card.slide == ""
+      continue
+    }
+
+    (from, to) = (app.shown_pose().cat.offset(), next.shown_pose().cat.offset())
+    expect card.verdict == if next.has_fallen() { "TIPS" } else { "holds" }
+    expect card.cat_next == some(to) and card.cat_now == if from == to { none } else { some(from) }
+    expect card.slide == "cat {arrows[to.y - from.y + 1][to.x - from.x + 1]}"
   }
 }
 
