@@ -1,4 +1,5 @@
 import ./night { Night }
+import ./planner
 import ./streets
 import ./town { Street }
 
@@ -21,20 +22,9 @@ test "at the start, one shift frees any leg" {
 // With no step to take back, these are all the stances that the chair can be in.
 test "no shift or brace before the first step can pin a leg" {
   town = streets.seaside_town()
-  for chair in adjusted(chair_after(town, []), town) { expect pinned_count(chair, town) == 0 }
-}
-
-fn adjusted(start: Chair, town: Town) -> List<Chair> {
-  var found: List<Chair> = [start], index = 0
-  while index < found.size {
-    for move in Direction.all.map(direction => Move.shift(direction)) + [:lean, :hook] {
-      if found[index].attempt(town, move) is :stands(next) { found.push_unique(next) }
-    }
-
-    index += 1
+  for chair in planner.adjusted(chair_after(town, []), town) {
+    expect pinned_count(chair, town) == 0
   }
-
-  found
 }
 
 test "a long stride with one leg pins the leg beside it" {

@@ -135,3 +135,17 @@ pub fn plan_night(town: Town) -> List<Move> {
   back = plan_walk(town, out.end, :under_table) else panic("there's no way home")
   out.moves + back.moves
 }
+
+// Returns every chair that shifts and braces alone can reach.
+pub fn adjusted(start: Chair, town: Town) -> List<Chair> {
+  var found: List<Chair> = [start], index = 0
+  while index < found.size {
+    for move in Direction.all.map(direction => Move.shift(direction)) + [:lean, :hook] {
+      if found[index].attempt(town, move) is :stands(next) { found.push_unique(next) }
+    }
+
+    index += 1
+  }
+
+  found
+}

@@ -59,7 +59,14 @@ fn Player.keys_for(self, move: Move) -> Text {
 }
 
 // What a leg's card says. `cat_now` and `cat_next` are the cells that have the o and the @.
-data Card { title: Text, verdict: Text, cat_now: Point?, cat_next: Point?, slide: Text }
+data Card {
+  title: Text,
+  verdict: Text,
+  cat_now: Point?,
+  cat_next: Point?,
+  slide: Text,
+  advice: Text,
+}
 
 fn read_card(screen: Str, leg: Leg) -> Card {
   (left, top) = (if leg.corner.x < 0 { 54 } else { 67 }, if leg.corner.y < 0 { 2 } else { 9 })
@@ -70,6 +77,7 @@ fn read_card(screen: Str, leg: Leg) -> Card {
     cat_now: cell_marked(rows, 'o'),
     cat_next: cell_marked(rows, '@'),
     slide: words_in(rows[5]),
+    advice: words_in(rows[6]),
   }
 }
 
@@ -210,8 +218,7 @@ test "wherever the player strays, the cards are right and the chair is in view" 
   var guide = Player.new(), rng = random.new(1), tipping_places = 0
   for index, move in planner.plan_night(guide.state.app.night.town) {
     if index % 8 == 0 {
-      var player = Player.new()
-      player.state.app = guide.state.app
+      var player = Player.resuming(guide.state.app)
       for _ in 0..30 {
         player.state.app.obey(commands[rng.below(commands.size)])
         player.state.app.obey(:get_up)
@@ -219,6 +226,7 @@ test "wherever the player strays, the cards are right and the chair is in view" 
 
         screen = player.press("")
         expect_no_surprises(player.state.app, screen)
+        _ = follow_advice(player.state.app, screen)
         expect_whole_chair_in_view(player.state.app, screen)
         if player.state.app.night.forecast(:place) is :tips(_) { tipping_places += 1 }
       }
@@ -228,4 +236,66 @@ test "wherever the player strays, the cards are right and the chair is in view" 
   }
 
   expect tipping_places > 0
+}
+
+fn Player.resuming(take app: App) -> Player {
+  Player { state: State { app, dialog: none }, session: ui.Session.new((80, 24)) }
+}
+
+table key_named(name: Char) -> Str {
+  '↑'  => arrow(:north)
+  '↓'  => arrow(:south)
+  '←'  => arrow(:west)
+  '→'  => arrow(:east)
+  'E'  => "e"
+  'R'  => "r"
+  else => panic("a card names a strange key")
+}
+
+// Types the keys that each tipping card suggests, in a copy of the game, and then lifts that leg.
+// Returns what the cards suggested.
+fn follow_advice(app: App, screen: Str) -> List<Text> {
+  var followed = List<Text>()
+  for leg in Leg.all {
+    card = read_card(screen, leg)
+    if card.verdict != "TIPS" or card.title.ends_with("place") {
+      expect card.advice == ""
+      continue
+    }
+
+    followed.push(card.advice)
+    expect (card.advice == "pinned") == not can_be_freed(app, leg)
+    if card.advice == "pinned" { continue }
+
+    names = card.advice.strip_prefix("try ") else panic("a card says {card.advice}")
+    var player = Player.resuming(app)
+    adjusted = player.press(names.char_list().map(name => key_named(name)).join(""))
+    if player.state.app.night.phase() is :home { continue }  // A shift went under the table.
+
+    expect read_card(adjusted, leg).verdict == "holds"
+    _ = player.press(card.title[..1])
+    expect player.state.app.night.chair.pose.lifted == some(leg)
+    expect player.state.app.night.falls == app.night.falls
+  }
+
+  followed
+}
+
+// Tries every stance that shifts and braces lead to.
+fn can_be_freed(app: App, leg: Leg) -> Bool {
+  town = app.night.town
+  planner.adjusted(app.night.chair, town).any(each => each.attempt(town, :lift(leg)) is :stands(_))
+}
+
+test "all along a walk, the keys that a card suggests make its leg hold" {
+  set_time_limit(300s)
+  var player = Player.new(), screen = player.press(""), followed = List<Text>()
+  for move in planner.plan_night(player.state.app.night.town) {
+    followed.append(follow_advice(player.state.app, screen))
+    screen = player.press(player.keys_for(move))
+  }
+
+  for word in ["↑", "↓", "←", "→", "E", "R", "pinned"] {
+    expect followed.any(advice => advice.contains(word))
+  }
 }
