@@ -34,6 +34,8 @@
 - After a fall, the chair is as it was before that move. It ignores moves until Space is pressed.
 - A lifted foot swings by itself to the foothold that pins the fewest legs, and of those the furthest
   toward the sea, or toward home once the sea is reached.
+- A card has room for four suggested keys. If more are needed, it shows three and `…`, and shows the
+  rest as those are pressed.
 - A lean needs wall along one whole side of the seat, and slides along that wall with it. A hook takes
   the nearest cell of a railing, up to three cells from the middle of the seat and one along, and
   stays on that cell. Either ends when the seat shifts out of its reach. There's one brace at a time.

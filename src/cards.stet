@@ -13,6 +13,9 @@ const card_height = 7
 pub const width = 2 * card_width
 pub const height = 2 * card_height
 
+// How many suggested keys there's room for along the bottom of a card.
+const keys_that_fit = 4
+
 const faint = Style { dim: true }
 
 // The cards are laid out as the legs are, and as their keys are on the keyboard.
@@ -92,7 +95,9 @@ table slide_name(east: Int, south: Int) -> Str {
 // Says which keys would take the weight off a leg.
 fn remedy(app: App, leg: Leg) -> Text {
   way = gait.way_to_lift(app.night.chair, app.night.town, leg) else return "pinned"
-  "try {way.first_items(4).map(move => key_for(move)).join("")}"
+  keys = way.map(move => key_for(move))
+  if keys.size <= keys_that_fit { return "try {keys.join("")}" }
+  "try {keys[..keys_that_fit - 1].join("")}…"
 }
 
 fn key_for(move: Move) -> Str {

@@ -226,7 +226,7 @@ test "wherever the player strays, the cards are right and the chair is in view" 
 
         screen = player.press("")
         expect_no_surprises(player.state.app, screen)
-        _ = follow_advice(player.state.app, screen)
+        for leg in Leg.all { _ = follow_advice(player.state.app, screen, leg) }
         expect_whole_chair_in_view(player.state.app, screen)
         if player.state.app.night.forecast(:place) is :tips(_) { tipping_places += 1 }
       }
@@ -252,32 +252,30 @@ table key_named(name: Char) -> Str {
   else => panic("a card names a strange key")
 }
 
-// Types the keys that each tipping card suggests, in a copy of the game, and then lifts that leg.
-// Returns what the cards suggested.
-fn follow_advice(app: App, screen: Str) -> List<Text> {
-  var followed = List<Text>()
-  for leg in Leg.all {
-    card = read_card(screen, leg)
-    if card.verdict != "TIPS" or card.title.ends_with("place") {
-      expect card.advice == ""
-      continue
-    }
-
-    followed.push(card.advice)
-    expect (card.advice == "pinned") == not can_be_freed(app, leg)
-    if card.advice == "pinned" { continue }
-
-    names = card.advice.strip_prefix("try ") else panic("a card says {card.advice}")
-    var player = Player.resuming(app)
-    adjusted = player.press(names.char_list().map(name => key_named(name)).join(""))
-    if player.state.app.night.phase() is :home { continue }  // A shift went under the table.
-
-    expect read_card(adjusted, leg).verdict == "holds"
-    _ = player.press(card.title[..1])
-    expect player.state.app.night.chair.pose.lifted == some(leg)
-    expect player.state.app.night.falls == app.night.falls
+// Types the keys that a leg's card suggests, in a copy of the game, and then lifts that leg.
+// Returns what the card suggested.
+fn follow_advice(app: App, screen: Str, leg: Leg) -> List<Text> {
+  card = read_card(screen, leg)
+  if card.verdict != "TIPS" or card.title.ends_with("place") {
+    expect card.advice == ""
+    return []
   }
 
+  expect (card.advice == "pinned") == not can_be_freed(app, leg)
+  if card.advice == "pinned" { return [card.advice] }
+
+  names = card.advice.strip_prefix("try ") else panic("a card says {card.advice}")
+  var player = Player.resuming(app), followed: List<Text> = [card.advice]
+  adjusted = player.press(names.trim_suffix("…").char_list().map(name => key_named(name)).join(""))
+  if player.state.app.night.phase() is :home { return followed }  // A shift went under the table.
+  if names.ends_with("…") {
+    return followed + follow_advice(player.state.app, adjusted, leg)
+  }
+
+  expect read_card(adjusted, leg).verdict == "holds"
+  _ = player.press(card.title[..1])
+  expect player.state.app.night.chair.pose.lifted == some(leg)
+  expect player.state.app.night.falls == app.night.falls
   followed
 }
 
@@ -291,11 +289,43 @@ test "all along a walk, the keys that a card suggests make its leg hold" {
   set_time_limit(300s)
   var player = Player.new(), screen = player.press(""), followed = List<Text>()
   for move in planner.plan_night(player.state.app.night.town) {
-    followed.append(follow_advice(player.state.app, screen))
+    for leg in Leg.all {
+      followed.append(follow_advice(player.state.app, screen, leg))
+    }
+
     screen = player.press(player.keys_for(move))
   }
 
   for word in ["↑", "↓", "←", "→", "E", "R", "pinned"] {
     expect followed.any(advice => advice.contains(word))
   }
+}
+
+test "a suggestion that's too long for its card says so, and the card then shows the rest" {
+  var player = Player.new()
+  moves: List<Move> = [
+    :shift(:north),
+    :lift(:south_east),
+    :swing(Point { x: 4, y: 5 }),
+    :place,
+    :shift(:west),
+    :shift(:south),
+    :lift(:north_east),
+    :swing(Point { x: 5, y: 2 }),
+    :place,
+    :shift(:north),
+    :shift(:west),
+    :lean,
+    :lift(:south_west),
+    :swing(Point { x: 2, y: 4 }),
+    :place,
+    :shift(:north),
+    :shift(:east),
+    :shift(:east),
+    :shift(:south),
+  ]
+  for move in moves { _ = player.press(player.keys_for(move)) }
+
+  screen = player.press("")
+  expect follow_advice(player.state.app, screen, :north_east) == ["try ↑←←…", "try E↓"]
 }
