@@ -48,7 +48,7 @@ pub fn App.move_for(self, leg: Leg) -> Move {
 }
 
 pub fn App.obey(edit self, command: Command) {
-  // **No surprises.** This is all that a command does.
+  // **No surprises.** A command makes its own move, which turns out as it was forecast.
   claim if (old @night).is_over() or (old @notice is some(:fell(_)) and command != :get_up) {
     self == old self
   } else {

@@ -66,7 +66,11 @@ pub fn Night.phase(self) -> Phase {
   if @has_seen_sea { :homeward } else { :outward }
 }
 
-pub fn Night.is_over(self) -> Bool { @phase() is :home | :late }
+pub fn Night.is_over(self) -> Bool {
+  claim result == (@phase() is :home or @minutes >= 480)
+
+  @phase() is :home | :late
+}
 
 pub fn is_under_table(pose: Pose, town: Town) -> Bool {
   pose.lifted is none and town.ground(pose.seat) is :under_table
@@ -76,7 +80,12 @@ pub fn is_paddling(pose: Pose, town: Town) -> Bool {
   Leg.all.any(leg => pose.lifted != some(leg) and town.ground(pose.foot(leg).cell) is :surf)
 }
 
-pub fn Night.forecast(self, move: Move) -> Outcome { @chair.attempt(@town, move) }
+pub fn Night.forecast(self, move: Move) -> Outcome {
+  // This carries the claims about moves over to the claims about commands.
+  claim result == @chair.attempt(@town, move)
+
+  @chair.attempt(@town, move)
+}
 
 // Makes a move. After a fall, the chair picks itself up as it was before that move.
 pub fn Night.play(edit self, move: Move) -> Outcome {
