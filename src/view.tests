@@ -3,7 +3,7 @@ import random
 import ./chair { Move }
 import ./grid { Direction, Point }
 import ./planner
-import ./pose { Leg }
+import ./pose { Leg, Pose }
 import ./streets
 
 type Player { state: State, session: ui.Session }
@@ -328,4 +328,42 @@ test "a suggestion that's too long for its card says so, and the card then shows
 
   screen = player.press("")
   expect follow_advice(player.state.app, screen, :north_east) == ["try ↑←←…", "try E↓"]
+}
+
+// Plays by keys as far as the surf. Returns the pose before each lift.
+fn Player.walk_to_the_sea(edit self) -> List<Pose> {
+  outing = @state.app.night
+  walk = planner.plan_walk(outing.town, outing.chair, :surf) else panic("there's no way to the sea")
+  var poses = List<Pose>()
+  for move in walk.moves {
+    if move is :lift(_) { poses.push(@state.app.shown_pose()) }
+    _ = @press(@keys_for(move))
+  }
+
+  poses
+}
+
+test "Z retraces a whole walk from the sea, a step at a time, and the clock stays" {
+  set_time_limit(300s)
+  var player = Player.new()
+  poses = player.walk_to_the_sea()
+  clock = "{time_after(player.state.app.night.minutes)}  opens at"
+  for pose in reverse poses {
+    screen = player.press("z")
+    expect screen.contains("takes back a step") and screen.contains(clock)
+    expect player.state.app.shown_pose() == pose and not player.state.app.night.has_seen_sea
+    expect Leg.all.any(leg => read_card(screen, leg).verdict == "holds")
+  }
+
+  expect player.press("z").contains("no step to take back")
+}
+
+test "a chair that saw the sea and didn't get back has lost, and Esc then quits" {
+  set_time_limit(300s)
+  var player = Player.new()
+  _ = player.walk_to_the_sea()
+  screen = player.press("qq ".repeat(night_minutes))  // Each of these is a step or a fall.
+  expect screen.contains("one chair short") and not screen.contains("Back under the table")
+  _ = player.press("\x1b")
+  expect player.session.has_quit()
 }
