@@ -161,7 +161,7 @@ fn footing_refusal(pose: Pose, town: Town, leg: Leg, cell: Point) -> Refusal? {
 }
 
 fn shifted(take pose: Pose, town: Town, direction: Direction) -> Pose {
-  claim succeeds == is_allowed(old pose, town, :shift(direction)) by { cases direction }
+  claim succeeds == is_allowed(old pose, town, :shift(direction))
   claim if succeeds and is_in_the_open(old pose, town) { is_in_the_open(result, town) }
 
   if pose.lifted is not none { fail Refusal.leg_is_up }

@@ -117,7 +117,7 @@ pub fn Pose.supports(self) -> List<Point> {
 }
 
 // The supports are the feet that are down, the wall along the seat's side, and the hook.
-pub spec fn is_support(pose: Pose, cell: Point) -> Bool {
+spec fn is_support(pose: Pose, cell: Point) -> Bool {
   (any leg: Leg {
     pose.lifted != some(leg) and pose.feet[Int(leg)].cell == cell
   })

@@ -3,8 +3,8 @@
 import ./chair { Move }
 import ./grid { Direction, Point }
 import ./pose {
-  Foot, Leg, Pose, cat_slid, has_wall_along, is_at_hand, is_balanced, is_support,
-  is_nearest_railing, is_open, is_railing_in_reach, is_beside,
+  Foot, Leg, Pose, cat_slid, has_wall_along, is_at_hand, is_balanced, is_beside, is_nearest_railing,
+  is_open, is_railing_in_reach,
 }
 import ./town { Town }
 
@@ -117,7 +117,5 @@ pub spec fn has_free_leg(pose: Pose, town: Town) -> Bool {
 pub proof fn swing_keeps_balance(before: Pose, town: Town, move: Move, after: Pose) {
   claim if move is :swing(_) and leads_to(before, town, move, after) and is_balanced(before) {
     is_balanced(after)
-  } by {
-    prove every cell: Point { is_support(before, cell) == is_support(after, cell) }
   }
 }

@@ -49,6 +49,7 @@ proof fn topples_past(weight: Point, first: Point, supports: [Point]) {
 
   steep = steepness(weight, first, supports)
   prove every other in supports { lead(weight, other, fall(weight, first, steep)) > 0 } by {
+    // This is why `fall` is steep enough to leave each support behind.
     falls_away_from(weight, first, other, steep)
   }
 }
