@@ -39,6 +39,8 @@
 - A lean needs wall along one whole side of the seat, and slides along that wall with it. A hook takes
   the nearest cell of a railing, up to three cells from the middle of the seat and one along, and
   stays on that cell. Either ends when the seat shifts out of its reach. There's one brace at a time.
+- In a corner, a lean takes the first of north, south, west and east. Of two cells of railing that are
+  as near, a hook takes the one further north, and then further west. The other isn't tried.
 - Letting go of a brace by its key takes a minute too. Shifting, lifting and aiming take none.
 - Taking back the step that reached the sea means that the sea has to be reached again.
 - The chair is under the table when the middle of its seat is.

@@ -179,6 +179,12 @@ test "a hook takes the nearest cell of a railing, and holds the chair up" {
   expect outcome(town, [:hook, :hook, :lift(:north_east)]) is :tips(_)
 }
 
+test "a tie between two walls goes to the north, and one along a railing to the west" {
+  corner = town_of(".......\n..###..\n.#.....\n.#.....\n.#.....\n.......\n.......\n5555555")
+  expect chair_after(corner, [:lean]).pose.brace == some(:lean(:north))
+  expect chair_after(yard_with("---.---", "......."), [:hook]).pose.brace == some(:hook(at(2, 0)))
+}
+
 test "a hook stays where it is as the seat shifts, until it's out of reach" {
   town = yard_with("-------", ".......")
   expect chair_after(town, [:hook, :shift(:east)]).pose.brace == some(:hook(at(3, 0)))
