@@ -31,29 +31,48 @@ night's 480. NOTES.md has the finer rules.
 - **Balance.** The chair stands exactly when the combined weight isn't beyond all of its supports in
   any direction. The supports are just the feet that are down, the wall that it leans on and the
   hook. The chair is never left in a pose that doesn't stand.
-- **Reach.** No foot, up or down, is ever more than a knight's move from its corner of the seat, or
-  more than two stairs above another.
-- **Footing.** Every foot that's down has a foothold to itself. What the chair leans on is a wall,
-  and what it hooks is a railing within reach.
+- **Reach.** No foot, up or down, is ever more than a knight's move from its corner of the seat, more
+  than two stairs above another, or across the middle of the seat.
+- **Footing.** Every foot that's down has a foothold to itself, which is never the gutter, a gap, a
+  slot, flowers or deep water. Neither the seat nor a foot is ever in a wall or a railing. What the
+  chair leans on is a wall, and what it hooks is a railing within reach.
 - **The cat.** It stays on the seat. When a leg is lifted or placed it slides one cell toward each
   lower side, as far as the rim, and never uphill. No other move makes it slide.
-- **The forecast.** A move does what its forecast says, and one that's refused changes nothing.
+- **Moves.** A lift, an aim, a step, a shift, a lean or a hook changes its own part of the pose, and
+  nothing else. One that the rules allow is accepted, unless it's a shift or a change of brace after
+  which the chair wouldn't stand.
+- **The forecast.** Each command makes its own move, and that move does what its forecast says. After a
+  lift, the foot's swing changes only where that foot hovers, and placing it where it swung to can't
+  tip the chair. A refused move changes nothing but the message. A fallen chair can only get up, and
+  nothing moves once the night is over.
+- **Taking back.** It gives exactly the stance before the last lift that hasn't been taken back, and
+  from there some leg can be lifted without a fall. A lifted leg can be put back at any time in the
+  night.
+- **The clock.** Placing a foot or changing a brace takes a minute, a fall takes 15, and nothing else
+  moves the clock.
 - **Opening time.** The sea only counts as reached once a foot has stood in the surf. The night is won
   exactly when it has been reached, and the seat is under the table with all four feet down, by 07:00.
-  The clock never goes back during a night.
+
+The proofs start at a command, such as "this leg", and stop at the game's state. They hold for any
+town, so they say nothing about this one's layout, the keyboard or the screen.
 
 ## What's only tested
-- That the cards show the forecast, and that each key makes the move on its card. This is compared at
-  every move of a whole walk, and on random detours from it.
-- That steps, shifts and braces are accepted when they should be, and so that the walk can be done in
-  time. A search finds a whole walk, and a script plays one in the built program.
-- That taking back steps always leads to a stance that can move, that the seat stays out of walls, and
-  what each move costs.
-- Reading the street plans, the cards' suggestions, where a lifted foot first aims, and all drawing.
+- That each key gives the right command, and that the cards show the forecast: the verdict, the cat's
+  two cells and its arrow. The cards are compared with what happens at every move of a whole walk, and
+  on random detours from it.
+- That the keys a card suggests make its leg hold, and that no shifts or braces would free a `pinned`
+  leg. These are tried on the same walk and detours.
+- That the walk can be done in time. A search finds a whole walk, and a script plays one in the built
+  program.
+- That no leg is pinned while there's no step to take back. Every such stance in this town is tried.
+- Which wall or railing a brace takes in a tie, and which foothold a lifted foot swings to, if any.
+- Reading the street plans, the endings, and all other drawing.
 
 Arithmetic and indexes that the compiler doesn't prove safe are checked at run time, and the proofs
 are about calls that pass those checks.
 
 ## The code
-The rules are in src/balance, pose, cat, chair and night, and know nothing of the screen. The town is
-drawn as text in src/streets.stet. If you change it, test/run.stet needs a new walk.
+The rules are in src/balance, pose, cat, chair and night, and know nothing of the screen.
+src/rulebook.stet says again when each move is allowed and what it does, for the proofs, so a change to
+a move goes there too. The town is drawn as text in src/streets.stet. If you change it, test/run.stet
+needs a new walk.
