@@ -49,7 +49,7 @@ night's 480. NOTES.md has the finer rules.
   from there some leg can be lifted without a fall. A lifted leg can be put back at any time in the
   night.
 - **The clock.** Placing a foot or changing a brace takes a minute, a fall takes 15, and nothing else
-  moves the clock.
+  moves the clock during a night.
 - **Opening time.** The sea only counts as reached once a foot has stood in the surf. The night is won
   exactly when it has been reached, and the seat is under the table with all four feet down, by 07:00.
 
