@@ -1,4 +1,6 @@
+import arrays
 import ./cat { Cat }
+import ./streets
 import ./town { Street }
 
 fn at(x: Int, y: Int) -> Point { Point { x, y } }
@@ -165,6 +167,22 @@ test "a wall holds the chair up on its own side, and not on the other" {
 test "a lean needs wall along the whole side of the seat" {
   town = yard_with("#######", each(".......", "..##...", "..---.."))
   expect outcome(town, [:lean]) == :refused(:no_wall)
+}
+
+fn on_the_beach(seat: Point, cells: [Point; 4], move: Move) -> Outcome {
+  town = streets.seaside_town()
+  feet = arrays.map(cells, cell => Foot { cell, height: town.tile(cell).height })
+  Chair { pose: Pose { seat, feet } }.attempt(town, move)
+}
+
+test "the map's edge isn't a wall, at either end of the open beach" {
+  south = [at(66, 6), at(67, 7), at(66, 9), at(67, 10)]
+  expect on_the_beach(at(66, 9), south, :lean) == :refused(:no_wall)
+
+  // The only wall here is the one beside the steps, to the west.
+  north = [at(65, 0), at(66, 1), at(63, 4), at(66, 2)]
+  expect on_the_beach(at(65, 1), north, :lean) is :stands(next)
+    and next.pose.brace == some(:lean(:west))
 }
 
 test "a lean ends when the seat leaves the wall" {
