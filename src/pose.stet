@@ -249,6 +249,13 @@ pub spec fn has_real_brace(pose: Pose, town: Town) -> Bool {
   if pose.brace is some(brace) { is_at_hand(pose, town, brace) } else { true }
 }
 
+// So nothing holds the chair up from beyond the map, where a player couldn't see it.
+claim every pose: Pose, town: Town, cell: Point {
+  if has_footing(pose, town) and has_real_brace(pose, town) and is_support(pose, cell) {
+    town.has_cell(cell)
+  }
+}
+
 pub spec fn is_at_hand(pose: Pose, town: Town, brace: Brace) -> Bool {
   match brace {
     :lean(side) => has_wall_along(pose, town, side)

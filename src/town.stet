@@ -67,6 +67,11 @@ pub fn Town.width(self) -> Size { @columns.size }
 
 pub fn Town.depth(self) -> Size { @columns.map(column => column.tiles.size).max() else 0 }
 
+// Whether one of the plans has this cell. The map doesn't scroll beyond them.
+pub spec fn Town.has_cell(self, cell: Point) -> Bool {
+  0 <= cell.x < @columns.size and 0 <= cell.y < @columns[cell.x].tiles.size
+}
+
 // Everything beyond the plans is wall.
 pub fn Town.tile(self, cell: Point) -> Tile {
   if @columns.get(cell.x) is some(column) and column.tiles.get(cell.y) is some(tile) { return tile }
