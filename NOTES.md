@@ -29,6 +29,8 @@
 - A foot can't cross the middle of the seat, in either direction.
 - The gutter, gaps, slots, flowers and deep water hold no foot, but the seat and a lifted foot can be
   over them. Neither can be in a wall or a railing.
+- Where the map ends without a wall, as on the beach, the edge of town stops the seat and the feet. It
+  can't be leaned on.
 - A curb or a stair is 2 high, a high cobble is 1, and a lifted leg's corner sags by 1. So on level
   ground the cat slides toward the lifted leg, and stays there when it's placed.
 - Only one leg is up at a time. While it is, the seat can't shift, and a brace can't change.

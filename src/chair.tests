@@ -178,6 +178,7 @@ fn on_the_beach(seat: Point, cells: [Point; 4], move: Move) -> Outcome {
 test "the map's edge isn't a wall, at either end of the open beach" {
   south = [at(66, 6), at(67, 7), at(66, 9), at(67, 10)]
   expect on_the_beach(at(66, 9), south, :lean) == :refused(:no_wall)
+  expect on_the_beach(at(66, 9), south, :shift(:south)) == :refused(:blocked(:edge))
 
   // The only wall here is the one beside the steps, to the west.
   north = [at(65, 0), at(66, 1), at(63, 4), at(66, 2)]

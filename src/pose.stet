@@ -222,14 +222,17 @@ spec fn is_on_own_side(pose: Pose, leg: Leg, cell: Point) -> Bool {
   }
 }
 
-// None of the seat's nine cells is in a wall or a railing, and nor is any foot, up or down.
+// None of the seat's nine cells is in a wall or a railing, or out of town, and nor is any foot, up
+// or down.
 pub spec fn is_in_the_open(pose: Pose, town: Town) -> Bool {
   (every cell: Point {
     if -1 <= cell.x - pose.seat.x <= 1 and -1 <= cell.y - pose.seat.y <= 1 { is_open(town, cell) }
   }) and every foot in pose.feet { is_open(town, foot.cell) }
 }
 
-pub spec fn is_open(town: Town, cell: Point) -> Bool { town.ground(cell) is not :wall | :railing }
+pub spec fn is_open(town: Town, cell: Point) -> Bool {
+  town.ground(cell) is not :wall | :railing | :edge
+}
 
 // Every foot that's down has a foothold to itself, and is at that foothold's height.
 pub spec fn has_footing(pose: Pose, town: Town) -> Bool {

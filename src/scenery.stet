@@ -35,6 +35,7 @@ table look_of(ground: Ground) -> Look {
   :water       => Look { upper: "~   ", lower: "  ~ ", ink: 32, paper: 17 }
   :wall        => Look { upper: "─┴─┬", lower: "─┬─┴", ink: 95, paper: 234 }
   :railing     => Look { upper: "━┳━━", lower: " ┃  ", ink: 109, paper: 16 }
+  :edge        => Look { upper: "    ", lower: "    ", ink: 16, paper: 16 }
 }
 
 pub data Glyph { char: Char, ink: Color, paper: Color }

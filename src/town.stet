@@ -20,15 +20,17 @@ pub table Ground | mark: Char | holds_foot: Bool | is_solid: Bool | bump: Int | 
   water          | '~'        | false            | false          | 0         | "deep water"
   wall           | '#'        | false            | true           | 0         | "a wall"
   railing        | '-'        | false            | true           | 0         | "a railing"
+  edge           | 'X'        | false            | true           | 0         | "the edge of town"
 }
 
 // The claims about feet and the seat rely on these two columns, so a slip in a row has to fail
 // here.
 claim every ground: Ground {
-  ground.holds_foot == (ground is not :gutter | :gap | :slot | :flowers | :water | :wall | :railing)
+  ground.holds_foot
+    == (ground is not :gutter | :gap | :slot | :flowers | :water | :wall | :railing | :edge)
 }
 
-claim every ground: Ground { ground.is_solid == (ground is :wall | :railing) }
+claim every ground: Ground { ground.is_solid == (ground is :wall | :railing | :edge) }
 
 pub data Tile { ground: Ground, height: Int }
 
@@ -72,10 +74,10 @@ pub spec fn Town.has_cell(self, cell: Point) -> Bool {
   0 <= cell.x < @columns.size and 0 <= cell.y < @columns[cell.x].tiles.size
 }
 
-// Everything beyond the plans is wall.
+// Everything beyond the plans is the town's edge, which stops the chair but can't be leaned on.
 pub fn Town.tile(self, cell: Point) -> Tile {
   if @columns.get(cell.x) is some(column) and column.tiles.get(cell.y) is some(tile) { return tile }
-  Tile { ground: :wall, height: 0 }
+  Tile { ground: :edge, height: 0 }
 }
 
 pub fn Town.ground(self, cell: Point) -> Ground { @tile(cell).ground }

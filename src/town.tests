@@ -17,8 +17,8 @@ test "a cell is as high as its column, and a high cobble is one higher" {
   expect [0, 1, 2, 3, 4].map(x => town.tile(Point { x, y: 0 }).height) == [9, 9, 8, 10, 11]
 }
 
-test "everything beyond the plans is wall" (x: Int, y: Int) {
-  if not (0 <= x < 5 and 0 <= y < 2) { expect two_streets().ground(Point { x, y }) == :wall }
+test "everything beyond the plans is the town's edge" (x: Int, y: Int) {
+  if not (0 <= x < 5 and 0 <= y < 2) { expect two_streets().ground(Point { x, y }) == :edge }
 }
 
 test "home is under the middle of the table" { expect two_streets().home() == Point { x: 1, y: 0 } }
