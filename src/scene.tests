@@ -46,6 +46,15 @@ test "a lifted foot is marked, along with its footholds" {
   expect text.contains("<W>") and text.contains("○") and not frame_after([]).text().contains("○")
 }
 
+test "a lifted foot still shows when it's aimed over another foot" {
+  (west, north, south) = (Command.arrow(:west), Command.arrow(:north), Command.arrow(:south))
+  stepped: List<Command> = [west, :leg(:south_east), north, north, :leg(:south_east)]
+  commands = stepped + [:leg(:north_east), south, south]
+  pose = after(commands).shown_pose()
+  expect pose.foot(:north_east).cell == pose.foot(:south_east).cell
+  expect frame_after(commands).text().contains("<W>")
+}
+
 test "the cat doesn't hide a foothold" {
   // There are 15, and the foot is over one of them.
   expect frame_after([:arrow(:west), :leg(:north_east)]).text().count("○") == 14
