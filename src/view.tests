@@ -205,10 +205,16 @@ fn expect_whole_chair_in_view(app: App, screen: Str) {
   expect pose.seat.square_around(1).all(cell => not app.night.town.ground(cell).is_solid)
   expect screen.count("◆") >= 2  // One is in the legend.
 
-  // Another foot or the weight can cover a foot's letter, but a bracket always shows.
-  planted = Leg.all.count(leg => pose.lifted != some(leg))
-  hovers_over_foot = pose.lifted is some(leg) and pose.is_taken(leg, pose.foot(leg).cell)
-  expect screen.count("[") >= planted - (if hovers_over_foot { 1 } else { 0 })
+  // Only the lifted foot can hide another, and only the weight can cover a foot's letter.
+  for leg in Leg.all {
+    cell = pose.foot(leg).cell
+    letter = if pose.weight() == cell.times(2) { "◆" } else { "{scene.key_of(leg)}" }
+    if pose.lifted == some(leg) {
+      expect screen.contains("<{letter}>")
+    } else if not (pose.lifted is some(lifted) and pose.foot(lifted).cell == cell) {
+      expect screen.contains("[{letter}]")
+    }
+  }
 }
 
 // Generated commands seldom leave the terrace, so this strays from points all along a real walk.
