@@ -38,6 +38,7 @@
 - After a fall, the chair is as it was before that move. It ignores moves until Space is pressed.
 - A lifted foot swings by itself to the foothold that pins the fewest legs, and of those the furthest
   toward the sea, or toward home once the sea is reached.
+- On the map, a lifted foot hides a foot that it's over, and the weight `◆` hides a letter or a `○`.
 - A card has room for four suggested keys. If more are needed, it shows three and `…`, and shows the
   rest as those are pressed.
 - A lean needs wall along one whole side of the seat, and slides along that wall with it. A hook takes

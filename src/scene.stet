@@ -44,7 +44,11 @@ pub fn draw(edit frame: Frame, app: App) {
     }
   }
 
-  for leg in Leg.all { scene.draw_foot(edit frame, leg, foot_color(app, leg)) }
+  // The lifted foot comes last, since it can be over another.
+  for leg in Leg.all.sorted_by(each => scene.pose.lifted == some(each)) {
+    scene.draw_foot(edit frame, leg, foot_color(app, leg))
+  }
+
   scene.draw_weight(edit frame)
 }
 
