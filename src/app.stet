@@ -84,13 +84,15 @@ pub fn App.obey(edit self, command: Command) {
   if @night.chair.pose.lifted is none { @anchor = sum_of_feet(@night.chair.pose) }
 }
 
-// Whether a move turned out as `forecast` said. After a lift, the foot may also have been aimed.
+// Whether a move turned out as `forecast` said. After a lift, the foot may also have been aimed,
+// but only at a place where putting it down leaves the chair standing.
 spec fn comes_true(before: App, move: Move, forecast: Outcome, after: App) -> Bool {
   (was, now) = (before.night, after.night)
   now.town == was.town and keeps_past(was, move, forecast, now) and match forecast {
     :stands(next) => (now.chair == next
         or (move is :lift(leg)
-          and leads_to(next.pose, now.town, :swing(now.chair.pose.foot(leg).cell), now.chair.pose)))
+          and leads_to(next.pose, now.town, :swing(now.chair.pose.foot(leg).cell), now.chair.pose)
+          and now.chair.attempt(now.town, :place) is :stands(_)))
       and (after.notice is none | some(:reached_the_sea))
       and now.minutes == was.minutes + minutes_for(move)
       and now.falls == was.falls
