@@ -9,7 +9,16 @@
 - Does the night pass in real time? Here it doesn't: moves take minutes, and thinking is free.
 - Should the seat still be able to shift at 07:00 exactly? Here it can't: the night ends on the move
   that strikes the hour. Being home then would count, but the seat only gets under the table by a
-  shift, so in this town the latest win is at 06:59.
+  shift, so in this town the latest win is at 06:59. The alternative is to allow shifts, which take no
+  time, until the clock has passed 07:00.
+- Should a card warn that a lifted foot would have nowhere to stand? Here it doesn't: `holds` is only
+  about the lift. Placing the foot slides the cat again, and now and then that would tip the chair on
+  every foothold, even the one that it left. Its card then says `TIPS`, and Z puts it back for free,
+  but the message still speaks of "another ○", and a second press of its key is a fall. The
+  alternative is to say so on the card before the lift, or in the message after it.
+- Should the player choose the wall in a corner? Here E takes the first, and the two walls free
+  different legs. To get the other, lean on it before shifting into the corner. The alternative is for
+  E to take each in turn.
 
 ## Rules that must always hold
 1. **Balance.** The chair stands exactly when the weight of chair and cat together is within its
@@ -37,7 +46,7 @@
 - Only lifting or placing a leg can tip the chair. A shift or a release that would tip it is refused.
 - After a fall, the chair is as it was before that move. It ignores moves until Space is pressed.
 - A lifted foot swings by itself to the foothold that pins the fewest legs, and of those the furthest
-  toward the sea, or toward home once the sea is reached.
+  east, or west once the sea is reached. If there's none, it stays where it was lifted.
 - On the map, a lifted foot hides a foot that it's over, and the weight `◆` hides a letter or a `○`.
 - A card has room for four suggested keys. If more are needed, it shows three and `…`, and shows the
   rest as those are pressed.

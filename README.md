@@ -35,16 +35,17 @@ night's 480. NOTES.md has the finer rules.
   than two stairs above another, or across the middle of the seat.
 - **Footing.** Every foot that's down has a foothold to itself, which is never the gutter, a gap, a
   slot, flowers or deep water. Neither the seat nor a foot is ever in a wall or a railing. What the
-  chair leans on is a wall, and what it hooks is a railing within reach.
+  chair leans on is a wall, and what it hooks is a railing within reach. Nothing beyond the edge of
+  town holds it up.
 - **The cat.** It stays on the seat. When a leg is lifted or placed it slides one cell toward each
   lower side, as far as the rim, and never uphill. No other move makes it slide.
 - **Moves.** A lift, an aim, a step, a shift, a lean or a hook changes its own part of the pose, and
   nothing else. One that the rules allow is accepted, unless it's a shift or a change of brace after
   which the chair wouldn't stand.
-- **The forecast.** Each command makes its own move, and that move does what its forecast says. After a
-  lift, the foot's swing changes only where that foot hovers, and placing it where it swung to can't
-  tip the chair. A refused move changes nothing but the message. A fallen chair can only get up, and
-  nothing moves once the night is over.
+- **The forecast.** Each command makes its own move, and that move does what its forecast says. If a
+  lifted foot swings by itself, nothing else moves, and placing it there can't tip the chair. A foot
+  that stays put may have nowhere safe to go, so read its card first. A refused move changes nothing
+  but the message. A fallen chair can only get up, and nothing moves once the night is over.
 - **Taking back.** It gives exactly the stance before the last lift that hasn't been taken back, and
   from there some leg can be lifted without a fall. A lifted leg can be put back at any time in the
   night.
@@ -52,6 +53,7 @@ night's 480. NOTES.md has the finer rules.
   moves the clock during a night.
 - **Opening time.** The sea only counts as reached once a foot has stood in the surf. The night is won
   exactly when it has been reached, and the seat is under the table with all four feet down, by 07:00.
+  The night ends on the move that strikes 07:00, even if one more shift would have got the chair home.
 
 The proofs start at a command, such as "this leg", and stop at the game's state. They hold for any
 town, so they say nothing about this one's layout, the keyboard or the screen.
@@ -62,6 +64,7 @@ town, so they say nothing about this one's layout, the keyboard or the screen.
   on random detours from it.
 - That the keys a card suggests make its leg hold, and that no shifts or braces would free a `pinned`
   leg. These are tried on the same walk and detours.
+- That each foot shows on the map, on those detours, unless the lifted foot is over it.
 - That the walk can be done in time. A search finds a whole walk, and a script plays one in the built
   program.
 - That no leg is pinned while there's no step to take back. Every such stance in this town is tried.
