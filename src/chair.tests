@@ -1,4 +1,3 @@
-import arrays
 import ./cat { Cat }
 import ./streets
 import ./town { Street }
@@ -171,7 +170,8 @@ test "a lean needs wall along the whole side of the seat" {
 
 fn on_the_beach(seat: Point, cells: [Point; 4], move: Move) -> Outcome {
   town = streets.seaside_town()
-  feet = arrays.map(cells, cell => Foot { cell, height: town.tile(cell).height })
+  var feet = [foot(0, 0); 4]
+  for index, cell in cells { feet[index] = Foot { cell, height: town.tile(cell).height } }
   Chair { pose: Pose { seat, feet } }.attempt(town, move)
 }
 
