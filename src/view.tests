@@ -373,3 +373,60 @@ test "a chair that saw the sea and didn't get back has lost, and Esc then quits"
   _ = player.press("\x1b")
   expect player.session.has_quit()
 }
+
+// The first 140 keys of the walk in test/run.stet, which end among the cobbles, and its first 152.
+const to_the_square = ">a^^>>a^s>sww^a^^<aqvq>^e>a^a>wws^sqq>>a^a>wvwqvqss>a^a>>wvws^sqvq>a^a"
+  + ">>wwa^as^sqvq>>>aas^swwqvq>>>s^>saawwqq>>>q>qwws^^sa^a>>ww>ssavvaqvq>>"
+
+const into_the_square = to_the_square + "wvw>ssaaq^>q"
+
+// Here ^, v, < and > stand for the arrows.
+fn with_arrows(keys: Str) -> Text {
+  keys
+    .replace("^", arrow(:north))
+    .replace("v", arrow(:south))
+    .replace("<", arrow(:west))
+    .replace(">", arrow(:east))
+}
+
+// The two rows under the map, as one line.
+fn read_message(screen: Str) -> Text {
+  screen.lines()[21..23].map(line => line.trim()).join(" ").trim()
+}
+
+const nowhere_to_stand = "This foot has nowhere safe to stand. Z puts it back, and takes no time."
+
+test "a foot with nowhere to stand says so wherever it's aimed, and Z puts it back for free" {
+  var player = Player.new()
+  screen = player.press(with_arrows(into_the_square + "ssvw"))
+  expect screen.contains("23:44") and read_card(screen, :north_east).verdict == "TIPS"
+  expect read_message(screen) == nowhere_to_stand
+  expect read_message(player.press(arrow(:west))) == nowhere_to_stand
+  expect player.press("z").contains("23:44") and player.state.app.shown_pose().lifted is none
+}
+
+test "placing a foot with nowhere to stand is still a fall, and the warning then comes back" {
+  var player = Player.new()
+  screen = player.press(with_arrows(into_the_square + "ssvww"))
+  expect screen.contains("Over it goes!") and screen.contains("23:59")
+  expect read_message(player.press(" ")) == nowhere_to_stand
+  expect player.state.app.shown_pose().lifted == some(:north_east)
+}
+
+test "a foot that's over its only safe foothold isn't offered another" {
+  only = "The foot is over a cobble, its only safe foothold. W places it, and Z puts it back."
+  var player = Player.new()
+  screen = player.press(with_arrows(to_the_square + "vw"))
+  expect read_card(screen, :north_east).verdict == "holds" and read_message(screen) == only
+
+  aside = player.press(arrow(:west))
+  expect aside.lines()[..21].join("").count("○") == 1
+  expect read_message(aside)
+    == "The foot is over a gap. The arrows aim it at another ○, W places it, and Z puts it back."
+  expect read_message(player.press(arrow(:east))) == only
+}
+
+test "a foot with several footholds is offered another" {
+  expect read_message(Player.new().press(with_arrows(">q")))
+    == "The foot is over paving. The arrows aim it at another ○, Q places it, and Z puts it back."
+}
