@@ -430,3 +430,66 @@ test "a foot with several footholds is offered another" {
   expect read_message(Player.new().press(with_arrows(">q")))
     == "The foot is over paving. The arrows aim it at another ○, Q places it, and Z puts it back."
 }
+
+// Returns the game in each pose that the arrows alone lead to. They shift the seat or aim a foot.
+fn after_any_arrows(start: App) -> List<App> {
+  var found: List<App> = [start], index = 0
+  while index < found.size {
+    for direction in Direction.all {
+      var next = copy found[index]
+      next.obey(:arrow(direction))
+      if not found.any(seen => seen.shown_pose() == next.shown_pose()) { found.push(next) }
+    }
+
+    index += 1
+  }
+
+  found
+}
+
+// Aims the lifted foot everywhere and presses its key, in copies of the game, and compares what
+// happens with the message at each aim. Returns how many of the aims were safe.
+fn expect_true_offers(app: App, leg: Leg) -> Size {
+  aims = after_any_arrows(app)
+  is_safe = aims.map(aim => {
+    var placed = copy aim
+    placed.obey(:leg(leg))
+    placed.night.chair.pose.lifted is none
+  })
+
+  safe_count = is_safe.count(safe => safe)
+  for index, aim in aims {
+    (text, tone) = words.message(aim)
+    others = safe_count - if is_safe[index] { 1 } else { 0 }
+    expect text.contains("another ○") == (others > 0)
+    expect text.contains("its only safe foothold") == (is_safe[index] and others == 0)
+    expect text.contains("nowhere safe") == (safe_count == 0)
+    expect text.contains("{scene.key_of(leg)} places it") == (safe_count > 0)
+    expect tone == if safe_count == 0 { :worried } else { :calm }
+  }
+
+  safe_count
+}
+
+// Few feet have nowhere to stand, so this lifts every leg from every place that the seat can reach.
+test "all along a walk, the message offers a lifted foot just the footholds that it has" {
+  set_time_limit(300s)
+  var guide = Player.new(), safe_counts = List<Size>()
+  for move in planner.plan_night(guide.state.app.night.town) {
+    if move is :lift(_) {
+      for stance in after_any_arrows(guide.state.app) {
+        for leg in Leg.all {
+          var app = copy stance
+          app.obey(:leg(leg))
+          if app.night.chair.pose.lifted is not none {
+            safe_counts.push(expect_true_offers(app, leg))
+          }
+        }
+      }
+    }
+
+    _ = guide.press(guide.keys_for(move))
+  }
+
+  expect [0, 1, 2].all(count => safe_counts.has(count))
+}
