@@ -11,11 +11,6 @@
   that strikes the hour. Being home then would count, but the seat only gets under the table by a
   shift, so in this town the latest win is at 06:59. The alternative is to allow shifts, which take no
   time, until the clock has passed 07:00.
-- Should a card warn that a lifted foot would have nowhere to stand? Here it doesn't: `holds` is only
-  about the lift. Placing the foot slides the cat again, and now and then that would tip the chair on
-  every foothold, even the one that it left. Its card then says `TIPS`, and Z puts it back for free,
-  but the message still speaks of "another ○", and a second press of its key is a fall. The
-  alternative is to say so on the card before the lift, or in the message after it.
 - Should the player choose the wall in a corner? Here E takes the first, and the two walls free
   different legs. To get the other, lean on it before shifting into the corner. The alternative is for
   E to take each in turn.
@@ -31,6 +26,8 @@
    cat will slide, and that is what happens.
 6. **Opening time.** I win only by reaching the sea and getting back under the table by opening time.
 7. **A fair night.** The walk can be done in time, and I can always back out of a bad stance.
+8. **No false offers.** While a leg is up, the message offers another `○` only if there is one, and
+   says that the foot has nowhere safe to stand only if that's so.
 
 ## Other rules
 - The seat is three cells square, and the cat lies on one of them. It weighs as much as the chair, so
@@ -47,6 +44,10 @@
 - After a fall, the chair is as it was before that move. It ignores moves until Space is pressed.
 - A lifted foot swings by itself to the foothold that pins the fewest legs, and of those the furthest
   east, or west once the sea is reached. If there's none, it stays where it was lifted.
+- A card's `holds` is only about the lift. Placing the foot slides the cat again, so it may then have
+  nowhere safe to stand. Placing a foot whose card says `TIPS` is a fall, even then.
+- While a leg is up and there's nothing else to report, the message warns that the foot has nowhere
+  safe to stand, or says that it's over its only safe foothold, or else offers another `○`.
 - On the map, a lifted foot hides a foot that it's over, and the weight `◆` hides a letter or a `○`.
 - A card has room for four suggested keys. If more are needed, it shows three and `…`, and shows the
   rest as those are pressed.

@@ -24,6 +24,9 @@ whether it `holds` or `TIPS`, and where the cat will slide, from `o` to `@`. If 
 suggests keys to press first, or says that the leg is `pinned` until another has stepped. For a first
 step, press Space to close the help, and then → `Q` `Q`.
 
+A lifted foot's safe footholds are marked `○`. If it has none, the message under the map says so, and
+`Z` puts it back for free.
+
 A step, a lean or a hook takes a minute, and a fall takes 15. A very good walk takes about 200 of the
 night's 480. NOTES.md has the finer rules.
 
@@ -43,9 +46,12 @@ night's 480. NOTES.md has the finer rules.
   nothing else. One that the rules allow is accepted, unless it's a shift or a change of brace after
   which the chair wouldn't stand.
 - **The forecast.** Each command makes its own move, and that move does what its forecast says. If a
-  lifted foot swings by itself, nothing else moves, and placing it there can't tip the chair. A foot
-  that stays put may have nowhere safe to go, so read its card first. A refused move changes nothing
-  but the message. A fallen chair can only get up, and nothing moves once the night is over.
+  lifted foot swings by itself, nothing else moves, and placing it there can't tip the chair. A
+  refused move changes nothing but the message. A fallen chair can only get up, and nothing moves once
+  the night is over.
+- **Footholds.** The footholds that are found for a lifted foot are exactly the cells where it can be
+  placed with the chair still standing. The game rightly tells whether it has none, only the one under
+  it, or one elsewhere. Putting that into words is only tested.
 - **Taking back.** It gives exactly the stance before the last lift that hasn't been taken back, and
   from there some leg can be lifted without a fall. A lifted leg can be put back at any time in the
   night.
@@ -64,6 +70,8 @@ town, so they say nothing about this one's layout, the keyboard or the screen.
   on random detours from it.
 - That the keys a card suggests make its leg hold, and that no shifts or braces would free a `pinned`
   leg. These are tried on the same walk and detours.
+- That the message offers a lifted foot another `○` just when the arrows can take it to one, and says
+  when it has none, or only the one under it. Every leg is tried at every aim, all along a walk.
 - That each foot shows on the map, on those detours, unless the lifted foot is over it.
 - That the walk can be done in time. A search finds a whole walk, and a script plays one in the built
   program.

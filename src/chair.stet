@@ -194,11 +194,22 @@ fn hooked(pose: Pose, town: Town) -> Pose {
 
 // Returns the chair with its lifted foot placed on `cell`, if it can stand that way.
 pub fn Chair.stepped_to(self, town: Town, cell: Point) -> Chair? {
+  claim (result is not none) == @is_safe_foothold(town, cell)
+
   :stands(over) = @attempt(town, :swing(cell)) else return none
   :stands(placed_there) = over.attempt(town, :place) else return none
   placed_there
 }
 
 pub fn Chair.footholds(self, town: Town) -> List<Point> {
+  claim every cell: Point { result.has(cell) == @is_safe_foothold(town, cell) }
+
   @pose.seat.square_around(3).filter(cell => @stepped_to(town, cell) is not none)
+}
+
+// Whether the lifted foot can be aimed at this cell and placed there, with the chair left standing.
+pub spec fn Chair.is_safe_foothold(self, town: Town, cell: Point) -> Bool {
+  is_allowed(@pose, town, :swing(cell))
+    and @attempt(town, :swing(cell)) is :stands(over)
+    and over.attempt(town, :place) is :stands(_)
 }

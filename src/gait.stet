@@ -55,3 +55,20 @@ pub fn first_aim(chair: Chair, town: Town, heading: Direction) -> Point? {
     (pinned_count(next, town), -ahead, cell.minus(wide).length_squared())
   })
 }
+
+// Where a lifted foot could be placed without a fall. `elsewhere` doesn't rule out here as well.
+pub type Prospects = nowhere | only_here | elsewhere
+
+pub fn prospects(chair: Chair, town: Town, leg: Leg) -> Prospects {
+  require chair.pose.lifted == some(leg)
+
+  // **No false offers.**
+  claim (result is :nowhere) == every cell: Point { not chair.is_safe_foothold(town, cell) }
+  claim (result is :elsewhere) == any cell: Point {
+    cell != chair.pose.foot(leg).cell and chair.is_safe_foothold(town, cell)
+  }
+
+  footholds = chair.footholds(town)
+  if footholds.is_empty() { return :nowhere }
+  if footholds.all(cell => cell == chair.pose.foot(leg).cell) { :only_here } else { :elsewhere }
+}

@@ -1,9 +1,11 @@
 // What the game says under the map.
 import ./app { App, Notice }
-import ./chair { Refusal }
+import ./chair { Chair, Refusal }
 import ./gait
 import ./night { fall_minutes }
+import ./pose { Leg }
 import ./scene { key_of }
+import ./town { Town }
 
 pub type Tone = calm | glad | worried
 
@@ -12,19 +14,29 @@ pub fn message(app: App) -> (Text, Tone) {
   if app.notice is some(notice) { return about_notice(notice) }
 
   (town, pose) = (app.night.town, app.night.chair.pose)
-  if pose.lifted is some(leg) {
-    return (
-      "The foot is over {town.ground(pose.foot(leg).cell).title}. The arrows aim it at another ○, {key_of(leg)} places it, and Z puts it back.",
-      :calm,
-    )
-  }
-
+  if pose.lifted is some(leg) { return about_lifted_foot(app.night.chair, town, leg) }
   if gait.is_stuck(app.night.chair, town) {
     return ("Every leg is pinned. Press Z to take back a step.", :worried)
   }
 
   street = town.street_at(pose.seat.x)
   (if app.night.has_seen_sea { street.advice_home } else { street.advice }, :calm)
+}
+
+fn about_lifted_foot(chair: Chair, town: Town, leg: Leg) -> (Text, Tone) {
+  ground = town.ground(chair.pose.foot(leg).cell).title
+  match gait.prospects(chair, town, leg) {
+    :nowhere =>
+      ("This foot has nowhere safe to stand. Z puts it back, and takes no time.", :worried)
+    :only_here => (
+      "The foot is over {ground}, its only safe foothold. {key_of(leg)} places it, and Z puts it back.",
+      :calm,
+    )
+    :elsewhere => (
+      "The foot is over {ground}. The arrows aim it at another ○, {key_of(leg)} places it, and Z puts it back.",
+      :calm,
+    )
+  }
 }
 
 fn about_notice(notice: Notice) -> (Text, Tone) {
