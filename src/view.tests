@@ -493,3 +493,14 @@ test "all along a walk, the message offers a lifted foot just the footholds that
 
   expect [0, 1, 2].all(count => safe_counts.has(count))
 }
+
+test "Ctrl-H takes back a step as Backspace does, and a plain H does nothing" {
+  var player = Player.new()
+  stepped = player.press(with_arrows(">qq"))
+  expect player.press("h") == stepped
+
+  screen = player.press("\x08")
+  expect read_message(screen) == "The chair takes back a step. The clock doesn't."
+  expect screen.contains("23:01")
+  expect player.state.app.shown_pose().feet == Player.new().state.app.shown_pose().feet
+}
