@@ -504,3 +504,35 @@ test "Ctrl-H takes back a step as Backspace does, and a plain H does nothing" {
   expect screen.contains("23:01")
   expect player.state.app.shown_pose().feet == Player.new().state.app.shown_pose().feet
 }
+
+// README.md's table of keys, by what a terminal may send for each.
+table command_for(bytes: Str) -> Command? {
+  "q" or "Q"                     => :leg(:north_west)
+  "w" or "W"                     => :leg(:north_east)
+  "a" or "A"                     => :leg(:south_west)
+  "s" or "S"                     => :leg(:south_east)
+  "\x1b[A" or "\x1bOA"           => :arrow(:north)
+  "\x1b[B" or "\x1bOB"           => :arrow(:south)
+  "\x1b[C" or "\x1bOC"           => :arrow(:east)
+  "\x1b[D" or "\x1bOD"           => :arrow(:west)
+  "e" or "E"                     => :lean
+  "r" or "R"                     => :hook
+  "z" or "Z" or "\x7f" or "\x08" => :take_back
+  " "                            => :get_up
+  else                           => none
+}
+
+test "each key gives its command however a terminal sends it, and no other byte gives one" {
+  var keys = List.filled_by(128, byte => "{Char(u8(byte))}")
+  for letter in "ABCD".chars { keys.extend(["\x1b[{letter}", "\x1bO{letter}"]) }
+
+  // The key is pressed after a step, with a leg up, or after a fall.
+  var player = Player.new()
+  _ = player.press(with_arrows(each(">qq", ">q", "q")))
+
+  bytes = each(keys)
+  var expected = copy player.state.app
+  if command_for(bytes) is some(command) { expected.obey(command) }
+  _ = player.press(bytes)
+  expect player.state.app.notice == expected.notice and player.state.app.night == expected.night
+}
