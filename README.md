@@ -15,7 +15,7 @@ It needs a terminal of at least 80 by 24, and looks best in 256 colors.
 | Arrows | Shift the seat, or aim the lifted foot |
 | `E` | Leans on a wall beside the seat, or stops |
 | `R` | Hooks a nearby railing, or lets go |
-| `Z` or Backspace | Takes back a step, but not the time that it took |
+| `Z`, Backspace or Ctrl-H | Takes back a step, but not the time that it took |
 | Space | Gets up after a fall |
 | `?`, Esc | Help, quit |
 

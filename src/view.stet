@@ -75,6 +75,9 @@ fn handle_keys(edit app: App) {
   for (key, command) in other_keys {
     if ui.is_pressed(key) { app.obey(command) }
   }
+
+  // Some terminals send Ctrl-H for Backspace.
+  if ui.is_pressed(:char('h'), mods: :ctrl) { app.obey(:take_back) }
 }
 
 fn show_night(app: App, rows: Size) {
