@@ -536,3 +536,11 @@ test "each key gives its command however a terminal sends it, and no other byte 
   _ = player.press(bytes)
   expect player.state.app.notice == expected.notice and player.state.app.night == expected.night
 }
+
+test "the help says to be back before 07:00, and all of it fits" {
+  screen = Player.new().press("?")
+  expect screen.contains("be back under the table before 07:00.")
+  for ending in ["doesn't go back", "holds a foot.", "Thinking is free.", "? brings this back."] {
+    expect screen.contains(ending)
+  }
+}
