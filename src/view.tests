@@ -5,6 +5,7 @@ import ./grid { Direction, Point }
 import ./planner
 import ./pose { Leg, Pose }
 import ./streets
+import ./town { Street }
 
 type Player { state: State, session: ui.Session }
 
@@ -543,4 +544,32 @@ test "the help says to be back before 07:00, and all of it fits" {
   for ending in ["doesn't go back", "holds a foot.", "Thinking is free.", "? brings this back."] {
     expect screen.contains(ending)
   }
+}
+
+// Returns the last minute of the night at which the help says that the chair may get back.
+fn promised_minute(help: Str) -> Size {
+  for minute in 1..24 * 60 {
+    if help.contains("under the table by {time_after(minute)}") { return minute }
+    if help.contains("under the table before {time_after(minute)}") { return minute - 1 }
+  }
+
+  panic("the help has no deadline")
+}
+
+test "a walk wins just when it gets back in the time that the help gives" {
+  // The sea is one step from the table here.
+  plan = ".......\n.......\n.....w.\n...T...\n.......\n.......\n.......\n0000000"
+  var player = Player.resuming(App.new(Town.new([Street { name: "Quay", plan }])))
+  promised = promised_minute(player.press("?"))
+  finish = each(promised - 2..=promised + 2)
+
+  // Falls, and steps that are taken back, use up all but the last minute.
+  (falls, steps) = ((finish - 1) / 15, (finish - 1) % 15)
+  _ = player.press(with_arrows(" {"q ".repeat(falls)}<{"wwz".repeat(steps)}w"))
+  if not player.state.app.night.is_over() {
+    _ = player.press(player.keys_for(:swing(Point { x: 5, y: 2 })) + with_arrows("w>"))
+    expect player.state.app.night.minutes == finish
+  }
+
+  expect player.press("").contains("Back under the table at") == (finish <= promised)
 }
