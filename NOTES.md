@@ -7,10 +7,6 @@
   key, which lifts it and then places it. The arrows also shift the seat and aim a lifted foot, since
   a player couldn't otherwise choose a foothold or take the weight off a leg.
 - Does the night pass in real time? Here it doesn't: moves take minutes, and thinking is free.
-- Should the seat still be able to shift at 07:00 exactly? Here it can't: the night ends on the move
-  that strikes the hour. Being home then would count, but the seat only gets under the table by a
-  shift, so in this town the latest win is at 06:59. The alternative is to allow shifts, which take no
-  time, until the clock has passed 07:00.
 - Should the player choose the wall in a corner? Here E takes the first, and the two walls free
   different legs. To get the other, lean on it before shifting into the corner. The alternative is for
   E to take each in turn.
@@ -24,7 +20,7 @@
 4. **The cat.** It slides toward the lowest side, never uphill, and never off the seat.
 5. **No surprises.** Before I lift a leg, the screen shows whether the chair will tip and where the
    cat will slide, and that is what happens.
-6. **Opening time.** I win only by reaching the sea and getting back under the table by opening time.
+6. **Opening time.** I win only by reaching the sea and getting back under the table before 07:00.
 7. **A fair night.** The walk can be done in time, and I can always back out of a bad stance.
 8. **No false offers.** While a leg is up, the message offers another `○` only if there is one, and
    says that the foot has nowhere safe to stand only if that's so.
@@ -58,6 +54,8 @@
   as near, a hook takes the one further north, and then further west. The other isn't tried.
 - Letting go of a brace by its key takes a minute too. Shifting, lifting and aiming take none.
 - Taking back the step that reached the sea means that the sea has to be reached again.
+- The night ends on the move that strikes 07:00, even if only a shift remains. So the latest win is at
+  06:59.
 - The chair is under the table when the middle of its seat is.
 - In a terminal smaller than 80 by 24, no move can be made, since the cards wouldn't fit.
 - Nothing is saved.

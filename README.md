@@ -2,7 +2,7 @@
 
 A game for the terminal. The cafe has closed, and a chair has decided to go and see the sea, with a
 cat asleep on its seat. Walk it over curbs, cobbles, a grating and the harbor steps, put one foot in
-the surf, and be back under the table by 07:00.
+the surf, and be back under the table before 07:00.
 
     stet build
     tmp/main
@@ -58,16 +58,17 @@ night's 480. NOTES.md has the finer rules.
 - **The clock.** Placing a foot or changing a brace takes a minute, a fall takes 15, and nothing else
   moves the clock during a night.
 - **Opening time.** The sea only counts as reached once a foot has stood in the surf. The night is won
-  exactly when it has been reached, and the seat is under the table with all four feet down, by 07:00.
-  The night ends on the move that strikes 07:00, even if one more shift would have got the chair home.
+  exactly when it has been reached, the seat is under the table with all four feet down, and the clock
+  hasn't passed the hour. The seat has to be back before 07:00, since the night ends on the move that
+  strikes it, even if one more shift would have got the chair home.
 
 The proofs start at a command, such as "this leg", and stop at the game's state. They hold for any
 town, so they say nothing about this one's layout, the keyboard or the screen.
 
 ## What's only tested
-- That each key gives the right command, and that the cards show the forecast: the verdict, the cat's
-  two cells and its arrow. The cards are compared with what happens at every move of a whole walk, and
-  on random detours from it.
+- That each key gives the right command, and that no other byte gives one.
+- That the cards show the forecast: the verdict, the cat's two cells and its arrow. The cards are
+  compared with what happens at every move of a whole walk, and on random detours from it.
 - That the keys a card suggests make its leg hold, and that no shifts or braces would free a `pinned`
   leg. These are tried on the same walk and detours.
 - That the message offers a lifted foot another `○` just when the arrows can take it to one, and says
@@ -75,6 +76,7 @@ town, so they say nothing about this one's layout, the keyboard or the screen.
 - That each foot shows on the map, on those detours, unless the lifted foot is over it.
 - That the walk can be done in time. A search finds a whole walk, and a script plays one in the built
   program.
+- That the help's deadline is the real one: a last step that ends at 06:59 wins, and at 07:00 it loses.
 - That no leg is pinned while there's no step to take back. Every such stance in this town is tried.
 - Which wall or railing a brace takes in a tie, and which foothold a lifted foot swings to, if any.
 - Reading the street plans, the endings, and all other drawing.

@@ -5,7 +5,7 @@ import ./night { Night, fall_minutes, night_minutes, time_after }
 
 const width = 76
 
-const story = "The cafe has closed, and a chair has decided to go and see the sea. Put a foot in the surf, and be back under the table by {time_after(night_minutes)}."
+const story = "The cafe has closed, and a chair has decided to go and see the sea. Put a foot in the surf, and be back under the table before {time_after(night_minutes)}."
 
 const keys = """
     Q W    lift a leg, and then place it. They're laid out as the legs are

@@ -30,7 +30,6 @@ test "home at opening time is in time, and a minute later isn't" {
   expect Night { ..night, minutes: 481 }.phase() == :late
 }
 
-// NOTES.md has an open question about this.
 test "the step that strikes opening time ends the night, even one shift from the table" {
   var night = Night { ..by_the_sea(), minutes: 478 }
   night.play_all(over_the_surf + [:place, :shift(:east)])

@@ -1,4 +1,4 @@
-// Plays a whole night in the built program, PROGRAM, on a terminal of its own.
+// Plays whole nights in the built program, PROGRAM, on a terminal of its own.
 import exec
 import net
 import settings
@@ -30,6 +30,16 @@ fn wait_for(terminal: net.Conn, edit screen: tui.Pane, text: Str) {
   }
 }
 
+fn take_the_walk(terminal: net.Conn) {
+  for line in walk.lines() { terminal.add(with_arrows(line).bytes) }
+}
+
+// Loses 18 falls and some steps' worth of time at the table, and then takes the walk.
+fn walk_late(terminal: net.Conn, steps: Size) {
+  terminal.add(with_arrows("{"q ".repeat(18)}>{"qqz".repeat(steps)}<").bytes)
+  take_the_walk(terminal)
+}
+
 fn main() {
   program = settings.program("PROGRAM") else panic("PROGRAM isn't set")
   options = exec.Start {
@@ -45,8 +55,17 @@ fn main() {
   var screen = tui.Pane.new(80, 24, 0)
   wait_for(terminal, edit screen, "Press Space to play")
   terminal.add(" ".bytes)
-  for line in walk.lines() { terminal.add(with_arrows(line).bytes) }
+  take_the_walk(terminal)
   wait_for(terminal, edit screen, "Back under the table at 02:20")
+
+  terminal.add("n".bytes)
+  walk_late(terminal, 9)
+  wait_for(terminal, edit screen, "Back under the table at 06:59, with 1 minute to spare.")
+
+  terminal.add("n".bytes)
+  walk_late(terminal, 10)
+  wait_for(terminal, edit screen, "one chair short")
+  wait_for(terminal, edit screen, "07:00  opens at 07:00")
 
   terminal.add("nq".bytes)
   wait_for(terminal, edit screen, "Over it goes!")
