@@ -1,19 +1,11 @@
 # Notes
 
 ## Open questions about the spec
-- Is a weight that is exactly on the edge of the supports "within" them? Here it is, so the chair
-  stands.
-- Does "each key lifts or places one of its four legs" allow other keys? Here each leg has its own
-  key, which lifts it and then places it. The arrows also shift the seat and aim a lifted foot, since
-  a player couldn't otherwise choose a foothold or take the weight off a leg.
-- Does the night pass in real time? Here it doesn't: moves take minutes, and thinking is free.
-- Should the player choose the wall in a corner? Here E takes the first, and the two walls free
-  different legs. To get the other, lean on it before shifting into the corner. The alternative is for
-  E to take each in turn.
+None.
 
 ## Rules that must always hold
 1. **Balance.** The chair stands exactly when the weight of chair and cat together is within its
-   supports. Nothing is rounded.
+   supports. A weight exactly on their edge is within them. Nothing is rounded.
 2. **Reach.** No leg ever stretches beyond its reach.
 3. **Footing.** A foot only stands on a foothold, and the chair only leans on a wall or hooks a
    railing that is really there.
@@ -26,6 +18,9 @@
    says that the foot has nowhere safe to stand only if that's so.
 
 ## Other rules
+- Each leg has its own key, which lifts it and then places it. The arrows shift the seat, or aim the
+  lifted foot.
+- The clock counts moves, and thinking is free.
 - The seat is three cells square, and the cat lies on one of them. It weighs as much as the chair, so
   their weight is halfway between the cat and the middle of the seat.
 - A foot can't cross the middle of the seat, in either direction.
@@ -44,14 +39,15 @@
   nowhere safe to stand. Placing a foot whose card says `TIPS` is a fall, even then.
 - While a leg is up and there's nothing else to report, the message warns that the foot has nowhere
   safe to stand, or says that it's over its only safe foothold, or else offers another `○`.
-- On the map, a lifted foot hides a foot that it's over, and the weight `◆` hides a letter or a `○`.
+- On the map, a lifted foot hides a foot that it's over, and the weight `◆` may hide a letter or a `○`.
 - A card has room for four suggested keys. If more are needed, it shows three and `…`, and shows the
   rest as those are pressed.
 - A lean needs wall along one whole side of the seat, and slides along that wall with it. A hook takes
   the nearest cell of a railing, up to three cells from the middle of the seat and one along, and
   stays on that cell. Either ends when the seat shifts out of its reach. There's one brace at a time.
 - In a corner, a lean takes the first of north, south, west and east. Of two cells of railing that are
-  as near, a hook takes the one further north, and then further west. The other isn't tried.
+  as near, a hook takes the one further north, and then further west. The other isn't tried. To get
+  the other wall, lean on it before shifting into the corner.
 - Letting go of a brace by its key takes a minute too. Shifting, lifting and aiming take none.
 - Taking back the step that reached the sea means that the sea has to be reached again.
 - The night ends on the move that strikes 07:00, even if only a shift remains. So the latest win is at
