@@ -16,6 +16,12 @@ None.
 7. **A fair night.** The walk can be done in time, and I can always back out of a bad stance.
 8. **No false offers.** While a leg is up, the message offers another `○` only if there is one, and
    says that the foot has nowhere safe to stand only if that's so.
+9. **Carrying on.** Whatever the screen has shown is kept, unless it says "not saved". However the
+   game was stopped, the same keys give the same night, so quitting never undoes a fall.
+10. **The diary.** Each night is counted at most once, and each that ends is counted. The best is a
+    night that I really won, and never gets worse.
+11. **The folder.** Nothing in it can put the chair in a stance that the rules forbid. If it's in
+    use, unreadable, damaged or holds an impossible night, what's saved is left untouched.
 
 ## Other rules
 - Each leg has its own key, which lifts it and then places it. The arrows shift the seat, or aim the
@@ -54,4 +60,17 @@ None.
   06:59.
 - The chair is under the table when the middle of its seat is.
 - In a terminal smaller than 80 by 24, no move can be made, since the cards wouldn't fit.
-- Nothing is saved.
+- The twelve landmarks are the five streets that the middle of the seat enters going out, the sea, the
+  five coming home, and the table. Each is stamped with the clock after the move that first reaches it
+  in its turn. Z restores the stamps as they were before that lift.
+- The targets are the best night's stamps. Before a win they're 23:20, 23:45, 00:20, 01:10, 01:45,
+  01:55, 02:25, 03:25, 04:00, 05:05, 05:35 and 06:00.
+- Lateness is the greater of the last stamp minus its target (0 with no stamp), and the clock minus the
+  next landmark's target. The header shows it until the night ends.
+- A night is entered in the diary the moment it ends. Giving up is a loss if any time had passed, and
+  otherwise isn't counted. The best is the earliest win, then the one with fewer falls, then the older.
+- The game starts with "Carry on?" if an unfinished night differs from a new one, even by a shift of
+  the seat, and otherwise with the help. The night that G starts doesn't show the help.
+- A save that failed is tried again at each key, and on quitting. "not saved" shows at the ending too.
+- If the folder couldn't be made, or is removed during play, the game saves there once it can, unless
+  another game has saved there first. Then it stays "not saved", and leaves that game's diary alone.
