@@ -1,4 +1,6 @@
+import ./night { time_after }
 import ./streets
+import ./walks { commands_for, walk }
 
 fn after(commands: [Command]) -> App {
   var app = App.new(streets.seaside_town())
@@ -53,4 +55,25 @@ test "whatever is done, taking steps back leads to the stance that the night beg
   while app.notice != some(:nothing_to_take_back) { app.obey(:take_back) }
   expect app.night.chair.pose.feet == after([]).night.chair.pose.feet
   expect not gait.is_stuck(app.night.chair, app.night.town)
+}
+
+fn stamps_after(keys: Str) -> Text {
+  after(commands_for(keys)).night.stamps.map(stamp => time_after(stamp)).join(" ")
+}
+
+test "a whole walk stamps each landmark in its turn" {
+  expect stamps_after(walk)
+    == "23:14 23:27 23:49 00:15 00:37 00:42 00:48 01:13 01:33 01:58 02:12 02:20"
+}
+
+test "a street is stamped when the seat first enters it, and Z takes that back" {
+  expect stamps_after(walk[..51]) == "" and stamps_after(walk[..52]) == "23:14"
+  expect stamps_after(walk[..52] + each("<", "<>")) == "23:14"
+  expect stamps_after(walk[..52] + "<z") == ""
+}
+
+test "Z keeps a stamp from before that lift, and a landmark that's reached again is stamped anew" {
+  expect stamps_after(walk[..360]).ends_with("00:37 00:42")
+  expect stamps_after(walk[..360] + "z").ends_with("00:37")
+  expect stamps_after(walk[..360] + "z" + walk[357..360]).ends_with("00:37 00:43")
 }

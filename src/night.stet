@@ -1,5 +1,6 @@
 // One night out: the clock, the way to the sea and back, and what a fall costs.
 import ./chair { Chair, Move, Outcome }
+import ./landmarks
 import ./pose { Leg, Pose, has_footing, has_real_brace, is_in_the_open }
 import ./rulebook { has_free_leg }
 import ./town { Town }
@@ -13,7 +14,7 @@ pub const fall_minutes = 15
 pub type Phase = outward | homeward | home | late
 
 // What taking back a step restores. The clock isn't part of it.
-data Stance { chair: Chair, has_seen_sea: Bool }
+data Stance { chair: Chair, has_seen_sea: Bool, stamps: List<Size> }
 
 pub type Night {
   pub readonly town: Town,
@@ -21,6 +22,8 @@ pub type Night {
   pub readonly has_seen_sea: Bool = false,
   pub readonly minutes: Size = 0,
   pub readonly falls: Size = 0,
+  // The minute at which each landmark was reached, so far.
+  pub readonly stamps: List<Size> = [],
   // The stance before each lift.
   past: List<Stance> = [],
 }
@@ -116,12 +119,13 @@ pub fn Night.play(edit self, move: Move) -> Outcome {
   match outcome {
     :stands(next) => {
       if move is :lift(_) {
-        @past.push(Stance { chair: @chair, has_seen_sea: @has_seen_sea })
+        @past.push(Stance { chair: @chair, has_seen_sea: @has_seen_sea, stamps: @stamps })
       }
 
       @chair = next
       @minutes += minutes_for(move)
       if is_paddling(next.pose, @town) { @has_seen_sea = true }
+      while @is_at_landmark(@stamps.size) { @stamps.push(@minutes) }
     }
     :tips(_) => {
       @falls += 1
@@ -131,6 +135,16 @@ pub fn Night.play(edit self, move: Move) -> Outcome {
   }
 
   outcome
+}
+
+// Whether the chair has reached the landmark that comes after this many others.
+fn Night.is_at_landmark(self, passed: Size) -> Bool {
+  match landmarks.after(@town, passed) {
+    some(:street(street)) => @town.is_in_street(@chair.pose.seat.x, street)
+    some(:sea) => @has_seen_sea
+    some(:home) => @phase() is :home
+    none => false
+  }
 }
 
 // Each lift remembers the stance before it, and no move forgets one.
@@ -144,7 +158,8 @@ pub spec fn keeps_past(before: Night, move: Move, outcome: Outcome, after: Night
 
 // Whether `to` is in the last stance that `from` remembers, and remembers all the earlier ones.
 pub spec fn is_step_back(from: Night, to: Night) -> Bool {
-  from.past == to.past + [Stance { chair: to.chair, has_seen_sea: to.has_seen_sea }]
+  from.past
+    == to.past + [Stance { chair: to.chair, has_seen_sea: to.has_seen_sea, stamps: to.stamps }]
 }
 
 pub spec fn Night.has_past(self) -> Bool { @past.size > 0 }
@@ -166,7 +181,7 @@ pub fn Night.take_back(edit self) -> Bool {
   claim old @has_seen_sea or not @has_seen_sea
 
   stance = @past.pop() else return false
-  (@chair, @has_seen_sea) = (stance.chair, stance.has_seen_sea)
+  (@chair, @has_seen_sea, @stamps) = (stance.chair, stance.has_seen_sea, stance.stamps)
   true
 }
 

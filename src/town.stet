@@ -88,6 +88,11 @@ pub fn Town.street_at(self, x: Int) -> read Street {
   @streets[@columns[x].street]
 }
 
+// `street` is a position in `streets`.
+pub fn Town.is_in_street(self, x: Int, street: Size) -> Bool {
+  @columns.get(x) is some(column) and column.street == street
+}
+
 // Returns the cells of one kind of ground, from west to east, and then from north to south.
 pub fn Town.cells_of(self, ground: Ground) -> List<Point> {
   var cells = List<Point>()
