@@ -4,6 +4,7 @@ import extra/tui { Frame, Key, Style }
 import ./app { App, Command }
 import ./cards
 import ./dialogs { is_letter_pressed }
+import ./game { Game }
 import ./night { night_minutes, time_after }
 import ./scene
 import ./scenery { cell_height }
@@ -39,9 +40,9 @@ const other_keys: List<(Key, Command)> = [
 
 type Dialog = help | confirm_quit
 
-pub type State { app: App, dialog: Dialog? = :help }
+pub type State { game: Game, dialog: Dialog? = :help }
 
-pub fn State.new(take town: Town) -> State { State { app: App.new(town) } }
+pub fn State.new(take town: Town) -> State { State { game: Game.new(App.new(town)) } }
 
 // This runs again after every key, so the state only changes inside a handler.
 pub fn show(edit state: State) {
@@ -51,15 +52,15 @@ pub fn show(edit state: State) {
       return ui.text("The chair needs a terminal of {min_columns} by {min_rows}. Ctrl-C quits.")
     }
 
-    show_night(state.app, rows)
+    show_night(state.game.app, rows)
     match state.dialog {
       some(:help) => if dialogs.help() { state.dialog = none }
       some(:confirm_quit) => if dialogs.confirm_quit() { state.dialog = none }
-      none if state.app.night.is_over() => {
-        if dialogs.ending(state.app.night) { state.app = App.new(copy state.app.night.town) }
+      none if state.game.app.night.is_over() => {
+        if dialogs.ending(state.game.app.night) { state.game.start_another() }
       }
       none => {
-        handle_keys(edit state.app)
+        handle_keys(edit state.game)
         if ui.is_pressed(:char('?')) { state.dialog = :help }
         if ui.is_pressed(:escape) { state.dialog = :confirm_quit }
       }
@@ -67,17 +68,17 @@ pub fn show(edit state: State) {
   })
 }
 
-fn handle_keys(edit app: App) {
+fn handle_keys(edit game: Game) {
   for (letter, command) in letters {
-    if is_letter_pressed(letter) { app.obey(command) }
+    if is_letter_pressed(letter) { game.obey(command) }
   }
 
   for (key, command) in other_keys {
-    if ui.is_pressed(key) { app.obey(command) }
+    if ui.is_pressed(key) { game.obey(command) }
   }
 
   // Some terminals send Ctrl-H for Backspace.
-  if ui.is_pressed(:char('h'), mods: :ctrl) { app.obey(:take_back) }
+  if ui.is_pressed(:char('h'), mods: :ctrl) { game.obey(:take_back) }
 }
 
 fn show_night(app: App, rows: Size) {

@@ -11,7 +11,7 @@ type Player { state: State, session: ui.Session }
 
 fn Player.new(size: (Int, Int) = (80, 24)) -> Player {
   Player {
-    state: State { app: App.new(streets.seaside_town()), dialog: none },
+    state: State { game: Game.new(App.new(streets.seaside_town())), dialog: none },
     session: ui.Session.new(size),
   }
 }
@@ -32,13 +32,14 @@ table arrow(direction: Direction) -> Str {
 
 // Returns the arrows that take the lifted foot to a cell, around whatever is out of reach or solid.
 fn Player.arrows_to(self, leg: Leg, goal: Point) -> Text {
-  var found: List<(Point, Text)> = [(@state.app.night.chair.pose.foot(leg).cell, "")], index = 0
+  var found: List<(Point, Text)> = [(@state.game.app.night.chair.pose.foot(leg).cell, "")]
+  var index = 0
   loop {
     (cell, keys) = copy found[index]
     if cell == goal { return keys }
     for direction in Direction.all {
       next = cell.plus(direction.step)
-      if @state.app.night.forecast(:swing(next)) is :stands(_)
+      if @state.game.app.night.forecast(:swing(next)) is :stands(_)
           and not found.any(((seen, _)) => seen == next) {
         found.push((next, keys + arrow(direction)))
       }
@@ -49,7 +50,7 @@ fn Player.arrows_to(self, leg: Leg, goal: Point) -> Text {
 }
 
 fn Player.keys_for(self, move: Move) -> Text {
-  match (move, @state.app.night.chair.pose.lifted) {
+  match (move, @state.game.app.night.chair.pose.lifted) {
     (:lift(leg), _) | (:place, some(leg)) => "{scene.key_of(leg).lower_ascii()}"
     (:swing(cell), some(leg)) => @arrows_to(leg, cell)
     (:shift(direction), _) => arrow(direction)
@@ -116,24 +117,26 @@ fn expect_no_surprises(app: App, screen: Str) {
 test "a whole night can be played by keys, and the cards are right all the way" {
   set_time_limit(300s)
   var player = Player.new(), screen = player.press(""), has_said_sea = false
-  for move in planner.plan_night(player.state.app.night.town) {
-    expect_no_surprises(player.state.app, screen)
+  for move in planner.plan_night(player.state.game.app.night.town) {
+    expect_no_surprises(player.state.game.app, screen)
     screen = player.press(player.keys_for(move))
     if screen.contains("The sea!") { has_said_sea = true }
   }
 
   expect has_said_sea
-    and player.state.app.night.phase() == :home
-    and player.state.app.night.falls == 0
+    and player.state.game.app.night.phase() == :home
+    and player.state.game.app.night.falls == 0
   expect screen.contains("Back under the table at 02:") and screen.contains("never woke")
   expect not screen.contains("Nearly there")
 }
 
 test "the cards are right after any commands" (commands: List<Command>) {
   var player = Player.new()
-  for command in commands + [:get_up] { player.state.app.obey(command) }
+  for command in commands + [:get_up] { player.state.game.obey(command) }
   screen = player.press("")
-  if not player.state.app.night.is_over() { expect_no_surprises(player.state.app, screen) }
+  if not player.state.game.app.night.is_over() {
+    expect_no_surprises(player.state.game.app, screen)
+  }
 }
 
 test "the first screen has the clock, the street and what to do" {
@@ -164,7 +167,7 @@ test "every street's advice fits under the map" {
 test "no leg moves while the terminal is too small to show its card" {
   var player = Player.new(each((79, 24), (80, 23)))
   expect player.press("q").contains("needs a terminal of 80 by 24")
-    and player.state.app.night.falls == 0
+    and player.state.game.app.night.falls == 0
 }
 
 test "a screen of any size can be drawn" (columns: u8, rows: u8) {
@@ -179,7 +182,7 @@ test "the game opens with how to play, which fits the screen and takes no moves"
 
   screen = player.press("q")
   expect screen.contains("The cafe has closed") and screen.contains("Press Space to play")
-  expect player.state.app.night.falls == 0
+  expect player.state.game.app.night.falls == 0
   expect not player.press(" ").contains("The cafe has closed")
   expect player.press("?").contains("The cafe has closed")
 }
@@ -198,7 +201,7 @@ test "opening time ends the night, and N starts another" {
   var player = Player.new()
   screen = player.press("q ".repeat(32))
   expect screen.contains("still hasn't seen") and screen.contains("32 times")
-  expect player.press("n").contains("23:00") and player.state.app.night.falls == 0
+  expect player.press("n").contains("23:00") and player.state.game.app.night.falls == 0
 }
 
 fn expect_whole_chair_in_view(app: App, screen: Str) {
@@ -223,19 +226,19 @@ test "wherever the player strays, the cards are right and the chair is in view" 
   set_time_limit(300s)
   commands = letters.map(((_, command)) => command) + other_keys.map(((_, command)) => command)
   var guide = Player.new(), rng = random.new(1), tipping_places = 0
-  for index, move in planner.plan_night(guide.state.app.night.town) {
+  for index, move in planner.plan_night(guide.state.game.app.night.town) {
     if index % 8 == 0 {
-      var player = Player.resuming(guide.state.app)
+      var player = Player.resuming(guide.state.game.app)
       for _ in 0..30 {
-        player.state.app.obey(commands[rng.below(commands.size)])
-        player.state.app.obey(:get_up)
-        if player.state.app.night.is_over() { break }
+        player.state.game.obey(commands[rng.below(commands.size)])
+        player.state.game.obey(:get_up)
+        if player.state.game.app.night.is_over() { break }
 
         screen = player.press("")
-        expect_no_surprises(player.state.app, screen)
-        for leg in Leg.all { _ = follow_advice(player.state.app, screen, leg) }
-        expect_whole_chair_in_view(player.state.app, screen)
-        if player.state.app.night.forecast(:place) is :tips(_) { tipping_places += 1 }
+        expect_no_surprises(player.state.game.app, screen)
+        for leg in Leg.all { _ = follow_advice(player.state.game.app, screen, leg) }
+        expect_whole_chair_in_view(player.state.game.app, screen)
+        if player.state.game.app.night.forecast(:place) is :tips(_) { tipping_places += 1 }
       }
     }
 
@@ -246,7 +249,7 @@ test "wherever the player strays, the cards are right and the chair is in view" 
 }
 
 fn Player.resuming(take app: App) -> Player {
-  Player { state: State { app, dialog: none }, session: ui.Session.new((80, 24)) }
+  Player { state: State { game: Game.new(app), dialog: none }, session: ui.Session.new((80, 24)) }
 }
 
 table key_named(name: Char) -> Str {
@@ -274,15 +277,17 @@ fn follow_advice(app: App, screen: Str, leg: Leg) -> List<Text> {
   names = card.advice.strip_prefix("try ") else panic("a card says {card.advice}")
   var player = Player.resuming(app), followed: List<Text> = [card.advice]
   adjusted = player.press(names.trim_suffix("…").char_list().map(name => key_named(name)).join(""))
-  if player.state.app.night.phase() is :home { return followed }  // A shift went under the table.
+
+  // A shift went under the table.
+  if player.state.game.app.night.phase() is :home { return followed }
   if names.ends_with("…") {
-    return followed + follow_advice(player.state.app, adjusted, leg)
+    return followed + follow_advice(player.state.game.app, adjusted, leg)
   }
 
   expect read_card(adjusted, leg).verdict == "holds"
   _ = player.press(card.title[..1])
-  expect player.state.app.night.chair.pose.lifted == some(leg)
-  expect player.state.app.night.falls == app.night.falls
+  expect player.state.game.app.night.chair.pose.lifted == some(leg)
+  expect player.state.game.app.night.falls == app.night.falls
   followed
 }
 
@@ -295,9 +300,9 @@ fn can_be_freed(app: App, leg: Leg) -> Bool {
 test "all along a walk, the keys that a card suggests make its leg hold" {
   set_time_limit(300s)
   var player = Player.new(), screen = player.press(""), followed = List<Text>()
-  for move in planner.plan_night(player.state.app.night.town) {
+  for move in planner.plan_night(player.state.game.app.night.town) {
     for leg in Leg.all {
-      followed.append(follow_advice(player.state.app, screen, leg))
+      followed.append(follow_advice(player.state.game.app, screen, leg))
     }
 
     screen = player.press(player.keys_for(move))
@@ -334,16 +339,16 @@ test "a suggestion that's too long for its card says so, and the card then shows
   for move in moves { _ = player.press(player.keys_for(move)) }
 
   screen = player.press("")
-  expect follow_advice(player.state.app, screen, :north_east) == ["try ↑←←…", "try E↓"]
+  expect follow_advice(player.state.game.app, screen, :north_east) == ["try ↑←←…", "try E↓"]
 }
 
 // Plays by keys as far as the surf. Returns the pose before each lift.
 fn Player.walk_to_the_sea(edit self) -> List<Pose> {
-  outing = @state.app.night
+  outing = @state.game.app.night
   walk = planner.plan_walk(outing.town, outing.chair, :surf) else panic("there's no way to the sea")
   var poses = List<Pose>()
   for move in walk.moves {
-    if move is :lift(_) { poses.push(@state.app.shown_pose()) }
+    if move is :lift(_) { poses.push(@state.game.app.shown_pose()) }
     _ = @press(@keys_for(move))
   }
 
@@ -354,11 +359,12 @@ test "Z retraces a whole walk from the sea, a step at a time, and the clock stay
   set_time_limit(300s)
   var player = Player.new()
   poses = player.walk_to_the_sea()
-  clock = "{time_after(player.state.app.night.minutes)}  opens at"
+  clock = "{time_after(player.state.game.app.night.minutes)}  opens at"
   for pose in reverse poses {
     screen = player.press("z")
     expect screen.contains("takes back a step") and screen.contains(clock)
-    expect player.state.app.shown_pose() == pose and not player.state.app.night.has_seen_sea
+    expect player.state.game.app.shown_pose() == pose
+      and not player.state.game.app.night.has_seen_sea
     expect Leg.all.any(leg => read_card(screen, leg).verdict == "holds")
   }
 
@@ -403,7 +409,7 @@ test "a foot with nowhere to stand says so wherever it's aimed, and Z puts it ba
   expect screen.contains("23:44") and read_card(screen, :north_east).verdict == "TIPS"
   expect read_message(screen) == nowhere_to_stand
   expect read_message(player.press(arrow(:west))) == nowhere_to_stand
-  expect player.press("z").contains("23:44") and player.state.app.shown_pose().lifted is none
+  expect player.press("z").contains("23:44") and player.state.game.app.shown_pose().lifted is none
 }
 
 test "placing a foot with nowhere to stand is still a fall, and the warning then comes back" {
@@ -411,7 +417,7 @@ test "placing a foot with nowhere to stand is still a fall, and the warning then
   screen = player.press(with_arrows(into_the_square + "ssvww"))
   expect screen.contains("Over it goes!") and screen.contains("23:59")
   expect read_message(player.press(" ")) == nowhere_to_stand
-  expect player.state.app.shown_pose().lifted == some(:north_east)
+  expect player.state.game.app.shown_pose().lifted == some(:north_east)
 }
 
 test "a foot that's over its only safe foothold isn't offered another" {
@@ -476,9 +482,9 @@ fn expect_true_offers(app: App, leg: Leg) -> Size {
 test "all along a walk, the message offers a lifted foot just the footholds that it has" {
   set_time_limit(300s)
   var guide = Player.new(), safe_counts = List<Size>()
-  for move in planner.plan_night(guide.state.app.night.town) {
+  for move in planner.plan_night(guide.state.game.app.night.town) {
     if move is :lift(_) {
-      for stance in after_any_arrows(guide.state.app) {
+      for stance in after_any_arrows(guide.state.game.app) {
         for leg in Leg.all {
           var app = copy stance
           app.obey(:leg(leg))
@@ -503,7 +509,7 @@ test "Ctrl-H takes back a step as Backspace does, and a plain H does nothing" {
   screen = player.press("\x08")
   expect read_message(screen) == "The chair takes back a step. The clock doesn't."
   expect screen.contains("23:01")
-  expect player.state.app.shown_pose().feet == Player.new().state.app.shown_pose().feet
+  expect player.state.game.app.shown_pose().feet == Player.new().state.game.app.shown_pose().feet
 }
 
 // README.md's table of keys, by what a terminal may send for each.
@@ -532,10 +538,11 @@ test "each key gives its command however a terminal sends it, and no other byte 
   _ = player.press(with_arrows(each(">qq", ">q", "q")))
 
   bytes = each(keys)
-  var expected = copy player.state.app
+  var expected = copy player.state.game.app
   if command_for(bytes) is some(command) { expected.obey(command) }
   _ = player.press(bytes)
-  expect player.state.app.notice == expected.notice and player.state.app.night == expected.night
+  expect player.state.game.app.notice == expected.notice
+    and player.state.game.app.night == expected.night
 }
 
 test "the help says to be back before 07:00, and all of it fits" {
@@ -566,9 +573,9 @@ test "a walk wins just when it gets back in the time that the help gives" {
   // Falls, and steps that are taken back, use up all but the last minute.
   (falls, steps) = ((finish - 1) / 15, (finish - 1) % 15)
   _ = player.press(with_arrows(" {"q ".repeat(falls)}<{"wwz".repeat(steps)}w"))
-  if not player.state.app.night.is_over() {
+  if not player.state.game.app.night.is_over() {
     _ = player.press(player.keys_for(:swing(Point { x: 5, y: 2 })) + with_arrows("w>"))
-    expect player.state.app.night.minutes == finish
+    expect player.state.game.app.night.minutes == finish
   }
 
   expect player.press("").contains("Back under the table at") == (finish <= promised)

@@ -1,0 +1,37 @@
+// What's remembered from one night to the next: how many were won and lost, and the best of them.
+import ./app { App }
+import ./night { Night }
+
+// The targets until a night has been won, in minutes since closing time.
+const first_targets: List<Size> = [20, 45, 80, 130, 165, 175, 205, 265, 300, 365, 395, 420]
+
+pub type Diary {
+  pub readonly won: Size = 0,
+  pub readonly lost: Size = 0,
+  // It's frozen because the view copies its state for every key.
+  pub readonly best: Frozen<App>? = none,
+}
+
+pub fn Diary.new() -> Diary { Diary {} }
+
+// Counts a night that has ended or been given up. Returns true if it's the new best.
+pub fn Diary.enter(edit self, app: App) -> Bool {
+  if app.night.phase() is not :home {
+    @lost += 1
+    return false
+  }
+
+  @won += 1
+  if @best is some(best) and not beats(app.night, best.night) { return false }
+  @best = Frozen.of(copy app)
+  true
+}
+
+fn beats(win: Night, other: Night) -> Bool {
+  (win.minutes, win.falls) < (other.minutes, other.falls)
+}
+
+// Returns the minute to aim for at each landmark.
+pub fn Diary.targets(self) -> [Size] {
+  if @best is some(best) { best.night.stamps } else { first_targets }
+}
