@@ -35,3 +35,12 @@ fn beats(win: Night, other: Night) -> Bool {
 pub fn Diary.targets(self) -> [Size] {
   if @best is some(best) { best.night.stamps } else { first_targets }
 }
+
+// Returns how many minutes behind its targets a night is, which is negative if it's ahead.
+pub fn Diary.lateness(self, tonight: Night) -> Int {
+  require not tonight.is_over()
+
+  (targets, passed) = (@targets(), tonight.stamps.size)
+  at_last_stamp = if tonight.stamps.last() is some(stamp) { stamp - targets[passed - 1] } else { 0 }
+  max(at_last_stamp, tonight.minutes - targets[passed])
+}

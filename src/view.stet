@@ -52,7 +52,7 @@ pub fn show(edit state: State) {
       return ui.text("The chair needs a terminal of {min_columns} by {min_rows}. Ctrl-C quits.")
     }
 
-    show_night(state.game.app, rows)
+    show_night(state.game, rows)
     match state.dialog {
       some(:help) => if dialogs.help() { state.dialog = none }
       some(:confirm_quit) => if dialogs.confirm_quit() { state.dialog = none }
@@ -81,8 +81,9 @@ fn handle_keys(edit game: Game) {
   if ui.is_pressed(:char('h'), mods: :ctrl) { game.obey(:take_back) }
 }
 
-fn show_night(app: App, rows: Size) {
-  header(app)
+fn show_night(game: Game, rows: Size) {
+  app = game.app
+  header(game)
   ui.canvas(height: :fixed(1), (edit frame) => draw_route(edit frame, app))
 
   // The two rows above the map and the three below it keep their size.
@@ -103,13 +104,18 @@ table style_for(tone: words.Tone) -> Style {
   :worried => Style { color: :red, bold: true }
 }
 
-fn header(app: App) {
-  outing = app.night
+fn header(game: Game) {
+  outing = game.app.night
   is_urgent = outing.minutes >= night_minutes - last_minutes
   ui.row(gap: 2, () => {
     ui.label("A Chair Steps Out", style: Style { bold: true })
     ui.label(outing.town.street_at(outing.chair.pose.seat.x).name)
     ui.spacer()
+    if not outing.is_over() {
+      (pace, tone) = words.pace(game.diary.lateness(outing))
+      ui.label(pace, style: style_for(tone))
+    }
+
     ui.label(time_after(outing.minutes), style: Style {
       bold: true,
       color: if is_urgent { :red } else { :usual },

@@ -6,6 +6,7 @@ import ./planner
 import ./pose { Leg, Pose }
 import ./streets
 import ./town { Street }
+import ./walks { walk }
 
 type Player { state: State, session: ui.Session }
 
@@ -19,8 +20,11 @@ fn Player.new(size: (Int, Int) = (80, 24)) -> Player {
 // Types some keys, and returns the screen.
 fn Player.press(edit self, keys: Str) -> Text {
   @session.send_keys(keys)
-  frame = @session.render((edit provider) => with ui.View = edit provider { show(edit @state) })
-  frame.text()
+  @frame().text()
+}
+
+fn Player.frame(edit self) -> Frame {
+  @session.render((edit provider) => with ui.View = edit provider { show(edit @state) })
 }
 
 table arrow(direction: Direction) -> Str {
@@ -345,9 +349,9 @@ test "a suggestion that's too long for its card says so, and the card then shows
 // Plays by keys as far as the surf. Returns the pose before each lift.
 fn Player.walk_to_the_sea(edit self) -> List<Pose> {
   outing = @state.game.app.night
-  walk = planner.plan_walk(outing.town, outing.chair, :surf) else panic("there's no way to the sea")
+  way = planner.plan_walk(outing.town, outing.chair, :surf) else panic("there's no way to the sea")
   var poses = List<Pose>()
-  for move in walk.moves {
+  for move in way.moves {
     if move is :lift(_) { poses.push(@state.game.app.shown_pose()) }
     _ = @press(@keys_for(move))
   }
@@ -579,4 +583,54 @@ test "a walk wins just when it gets back in the time that the help gives" {
   }
 
   expect player.press("").contains("Back under the table at") == (finish <= promised)
+}
+
+// Types some keys, with ^, v, < and > for the arrows, and returns the header from the street on.
+fn Player.header_after(edit self, keys: Str) -> Text {
+  header = @press(with_arrows(keys)).lines()[0].trim_prefix("A Chair Steps Out")
+  header.words().list().join(" ").trim_suffix(" opens at 07:00")
+}
+
+test "the pace changes as a landmark is stamped, and as Z takes the stamp back" {
+  var player = Player.new()
+  expect player.header_after(walk[..51]) == "The Cafe Terrace on pace 23:14"
+  expect player.header_after(walk[51..52]) == "Market Road 6 min ahead 23:14"
+  expect player.header_after("<") == "The Cafe Terrace 6 min ahead 23:14"
+  expect player.header_after("z") == "The Cafe Terrace on pace 23:14"
+}
+
+test "the pace slips once the clock nears the next landmark's target" {
+  var player = Player.new()
+  expect player.header_after(walk[..152] + "ssvww") == "Fountain Square 18 min ahead 23:59"
+  expect player.header_after(" w") == "Fountain Square 6 min ahead 00:14"
+  expect player.header_after(" w") == "Fountain Square 9 min behind 00:29"
+}
+
+test "a late stamp keeps the chair behind, though the next target is still to come" {
+  expect Player.new().header_after("q " + walk[..52]) == "Market Road 9 min behind 23:29"
+}
+
+test "the longest header fits, and has no pace once the night is over" {
+  var player = Player.new()
+  expect player.header_after("q ".repeat(31)) == "The Cafe Terrace 445 min behind 06:45"
+  expect player.header_after("q") == "The Cafe Terrace 07:00"
+}
+
+test "only a pace that's behind is in the warning color" {
+  (keys, pace) = each(("", "on pace"), (walk[..52], "6 min ahead"), ("q q ", "10 min behind"))
+  var player = Player.new()
+  _ = player.press(with_arrows(keys))
+  run = player.frame().runs()[0].first_where(run => run.text.contains(pace)) else panic("no pace")
+  expect (run.style.color == :red) == pace.ends_with("behind")
+}
+
+test "the best night's walk is on pace after every key but the last" {
+  set_time_limit(300s)
+  var player = Player.new()
+  _ = player.press(with_arrows(walk + "n"))
+  for at in 0..walk.size - 1 {
+    expect player.header_after(walk[at..at + 1]).contains("on pace")
+  }
+
+  expect player.header_after(walk[walk.size - 1..]) == "The Cafe Terrace 02:20"
 }

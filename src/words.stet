@@ -81,3 +81,8 @@ pub fn brace_status(app: App) -> Str {
     none => ""
   }
 }
+
+pub fn pace(lateness: Int) -> (Text, Tone) {
+  if lateness > 0 { return ("{lateness} min behind", :worried) }
+  (if lateness < 0 { "{-lateness} min ahead" } else { "on pace" }, :calm)
+}
