@@ -1,6 +1,8 @@
-// The boxes that cover the map: how to play, whether to quit, and how the night ended.
+// The boxes that cover the map: how to play, whether to quit, the diary and how the night ended.
 import extra/term_ui as ui
 import extra/tui { Style }
+import ./game { Game }
+import ./landmarks
 import ./night { Night, fall_minutes, night_minutes, time_after }
 
 const width = 76
@@ -14,6 +16,7 @@ const keys = """
     E      lean on a wall beside the seat, or stop
     R      hook a nearby railing, or let go
     Z      take back a step. The clock doesn't go back
+    D      open the diary, with tonight's times and the ones to beat
   """
 
 const rules = "The weight ◆ of chair and cat has to stay on the green patch between the supports. Whenever a leg is lifted or placed, the cat slides toward the lowest side, and a lifted corner sags. Each leg's card says what would happen. Nothing black holds a foot."
@@ -50,18 +53,56 @@ pub fn confirm_quit() -> Bool {
   carries_on
 }
 
-// Returns true if the player wants another night.
-pub fn ending(outing: Night) -> Bool {
-  var wants_another = false
+// Returns true when it's dismissed.
+pub fn diary(game: Game) -> Bool {
+  var is_done = false
+  ui.dialog("diary", "Diary", gap: 1, () => {
+    ui.text("Won {game.diary.won}, lost {game.diary.lost}\n{about_best(game)}")
+    ui.column(() => landmark_rows(game))
+    prompt("Space, Esc or D closes it.")
+    if ui.is_pressed(:char(' ')) or ui.is_pressed(:escape) or is_letter_pressed('d') {
+      is_done = true
+    }
+  })
+
+  is_done
+}
+
+fn about_best(game: Game) -> Text {
+  best = game.diary.best else return "No best night yet"
+  "Best: {time_after(best.night.minutes)}, {best.night.falls.with_noun("fall", "falls")}"
+}
+
+fn landmark_rows(game: Game) {
+  outing = game.app.night
+  ui.label(diary_row("", "Target", "Tonight"), style: Style { dim: true })
+  for passed, target in game.diary.targets() {
+    landmark = landmarks.after(outing.town, passed) else panic("a target has no landmark")
+    stamp = outing.stamps.get(passed).map(minutes => time_after(minutes)) else ""
+    ui.label(diary_row(landmark.title(outing.town), time_after(target), stamp))
+  }
+}
+
+fn diary_row(name: Str, target: Str, stamp: Str) -> Text {
+  "{name.pad_end(20)}{target.pad_end(9)}{stamp}"
+}
+
+pub type AfterEnding = another_night | diary
+
+pub fn ending(game: Game) -> AfterEnding? {
+  var choice: AfterEnding? = none
+  outing = game.app.night
   title = if outing.phase() is :home { "Home" } else { "Opening time" }
   ui.dialog("ending", title, width: :fixed(60), gap: 1, () => {
     ui.text(epilogue(outing))
-    prompt("N starts another night. Esc quits.")
-    if is_letter_pressed('n') { wants_another = true }
+    if game.is_new_best { ui.text("That's your best night yet.") }
+    prompt("N starts another night. Esc quits. D opens the diary.")
+    if is_letter_pressed('n') { choice = :another_night }
+    if is_letter_pressed('d') { choice = :diary }
     if ui.is_pressed(:escape) { ui.quit() }
   })
 
-  wants_another
+  choice
 }
 
 fn epilogue(outing: Night) -> Text {

@@ -17,7 +17,7 @@ const min_rows = 24
 // The clock turns red when this many minutes are left.
 const last_minutes = 60
 
-const key_line = "QWAS legs  ←↑↓→ shift/aim  E lean  R hook  Z take back  ? help  Esc quit"
+const key_line = "QWAS legs  ←↑↓→ shift/aim  E lean  R hook  Z back  D diary  ? help  Esc quit"
 
 const letters: List<(Char, Command)> = [
   ('q', :leg(:north_west)),
@@ -38,7 +38,7 @@ const other_keys: List<(Key, Command)> = [
   (:char(' '), :get_up),
 ]
 
-type Dialog = help | confirm_quit
+type Dialog = help | confirm_quit | diary
 
 pub type State { game: Game, dialog: Dialog? = :help }
 
@@ -56,11 +56,15 @@ pub fn show(edit state: State) {
     match state.dialog {
       some(:help) => if dialogs.help() { state.dialog = none }
       some(:confirm_quit) => if dialogs.confirm_quit() { state.dialog = none }
-      none if state.game.app.night.is_over() => {
-        if dialogs.ending(state.game.app.night) { state.game.start_another() }
+      some(:diary) => if dialogs.diary(state.game) { state.dialog = none }
+      none if state.game.app.night.is_over() => match dialogs.ending(state.game) {
+        some(:another_night) => state.game.start_another()
+        some(:diary) => state.dialog = :diary
+        none => {}
       }
       none => {
         handle_keys(edit state.game)
+        if is_letter_pressed('d') { state.dialog = :diary }
         if ui.is_pressed(:char('?')) { state.dialog = :help }
         if ui.is_pressed(:escape) { state.dialog = :confirm_quit }
       }
