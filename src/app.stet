@@ -18,11 +18,20 @@ pub type App {
   // The sum of the feet's cells when all four were last down. The map is centered on their average,
   // so it stays still while the seat shifts or a foot is aimed.
   pub readonly anchor: Point,
+  // Every command that has been obeyed tonight, which is how a night is saved.
+  pub readonly commands: List<Command> = [],
 }
 
 pub fn App.new(take town: Town) -> App {
   night = Night.new(town)
   App { anchor: sum_of_feet(night.chair.pose), night }
+}
+
+// Returns the night that these commands make, or none if it would have ignored one of them.
+pub fn App.replay(town: Town, commands: [Command]) -> App? {
+  var app = App.new(copy town)
+  for command in commands { app.obey(command) }
+  if app.commands == commands { app } else { none }
 }
 
 fn sum_of_feet(pose: Pose) -> Point {
@@ -71,6 +80,7 @@ pub fn App.obey(edit self, command: Command) {
   // A fallen chair ignores other commands, so that keys typed ahead can't tip it again.
   if @night.is_over() or (@has_fallen() and command != :get_up) { return }
 
+  @commands.push(command)
   @notice = none
   match command {
     :leg(leg) => @press_leg(leg)

@@ -14,6 +14,13 @@ pub type Diary {
 
 pub fn Diary.new() -> Diary { Diary {} }
 
+// Returns a diary with these entries, or none if no run of nights could have left them.
+pub fn Diary.of(won: Size, lost: Size, take best: App?) -> Diary? {
+  some(app) = take best else return if won == 0 { Diary { lost } } else { none }
+  if won == 0 or app.night.phase() is not :home { return none }
+  Diary { won, lost, best: Frozen.of(app) }
+}
+
 // Counts a night that has ended or been given up. Returns true if it's the new best.
 pub fn Diary.enter(edit self, app: App) -> Bool {
   if app.night.phase() is not :home {

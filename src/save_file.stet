@@ -1,0 +1,108 @@
+// The bytes of the file that holds the diary and tonight.
+//
+// A night is saved as its commands, and is read by playing them again, so no file can hold a night
+// that the rules couldn't produce. The diary shares the file so that a night is counted and cleared
+// in one write.
+//
+// The file has a size, a `Page` of that size and a checksum. An entry follows for each later
+// command, so that a key only costs a few bytes at the end.
+import bytes { Bytes }
+import crc { crc32 }
+import ./app { App, Command }
+import ./diary { Diary }
+import ./game { Game }
+import ./town { Town }
+
+data Page { won: Size, lost: Size, best: List<Command>?, tonight: List<Command> }
+
+Page is Bytes { is_saved = true }
+
+// An entry is a position in this list and a checksum, so a new command has to go last.
+const codes: List<Command> = [
+  :leg(:north_west),
+  :leg(:north_east),
+  :leg(:south_west),
+  :leg(:south_east),
+  :arrow(:north),
+  :arrow(:south),
+  :arrow(:west),
+  :arrow(:east),
+  :lean,
+  :hook,
+  :take_back,
+  :get_up,
+]
+
+const entry_size = 5
+
+pub type Flaw = damaged | impossible
+
+// What has been written, as far as adding to it needs to know.
+pub type Written { pub readonly size: Size, checksum: u32, nights: Int, tonight: List<Command> }
+
+// A night that's over is in the diary, so the next game starts a new one.
+fn unfinished(game: Game) -> [Command] {
+  if game.app.night.is_over() { [] } else { game.app.commands }
+}
+
+// Returns a whole file.
+pub fn write(game: Game) -> (List<u8>, Written) {
+  (won, lost, tonight) = (game.diary.won, game.diary.lost, unfinished(game))
+  page = bytes.encode(Page { won, lost, best: game.diary.best?.commands, tonight })
+  checksum = crc32(0, page)
+  file = concat([u32(page.size).be_bytes(), page, checksum.be_bytes()])
+  size = file.size
+  (file, Written { size, checksum, nights: won + lost, tonight })
+}
+
+// Returns the entries that bring the file up to date, or none if it has to be written anew.
+pub fn Written.add(edit self, game: Game) -> List<u8>? {
+  tonight = unfinished(game)
+  if game.diary.won + game.diary.lost != @nights or tonight.first_items(@tonight.size) != @tonight {
+    return none
+  }
+
+  var entries = List<u8>()
+  for command in tonight[@tonight.size..] {
+    code = codes.find(command) else panic("a command has no code")
+    entries.append(entry(edit @checksum, u8(code)))
+    @tonight.push(command)
+  }
+
+  @size += entries.size
+  entries
+}
+
+// Each checksum goes on from the last, so that entries can't change places unnoticed.
+fn entry(edit checksum: u32, code: u8) -> List<u8> {
+  checksum = crc32(checksum, [code])
+  concat([[code], checksum.be_bytes()])
+}
+
+pub fn read(town: Town, file: [u8]) -> Game {
+  page = read_page(file) else fail Flaw.damaged
+  best = page.best.map(commands => App.replay(town, commands) else fail Flaw.impossible)
+  diary = Diary.of(page.won, page.lost, best) else fail Flaw.impossible
+  tonight = App.replay(town, page.tonight) else fail Flaw.impossible
+  if tonight.night.is_over() { fail Flaw.impossible }
+  Game.new(tonight, diary)
+}
+
+// Returns the page, with the entries' commands added to tonight's.
+fn read_page(file: [u8]) -> Page? {
+  end = 4 + Int(try file.be32(0))
+  encoded = try file.slice(4, end)
+  var checksum = crc32(0, encoded)
+  if file.be32(end) != some(checksum) { return none }
+
+  var page = try bytes.try_decode<Page>(encoded)
+  for found in file[end + 4..].chunks(entry_size) {
+    command = try codes.get(found[0])
+    if not entry(edit checksum, found[0]).starts_with(found) { return none }
+
+    // A full disk can cut the last entry short. The screen never showed that key as saved.
+    if found.size == entry_size { page.tonight.push(command) }
+  }
+
+  page
+}
