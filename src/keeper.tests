@@ -1,0 +1,169 @@
+import file_details { chmod }
+import system { FakeDisk }
+import ./streets
+import ./walks { commands_for, walk }
+
+with Fs, Disk, FileInfo, FileControl = FakeDisk.new()
+
+// A game that's saved after each key.
+type Run { keeper: Keeper, game: Game }
+
+fn Run.new() -> Run {
+  (keeper, game) = Keeper.open("state/chair", streets.seaside_town())
+  Run { keeper, game }
+}
+
+// Returns whether the game is saved after the last key.
+fn Run.press(edit self, keys: Str) -> Bool {
+  var is_saved = @keeper.keep(@game)
+  for command in commands_for(keys) {
+    @game.obey(command)
+    is_saved = @keeper.keep(@game)
+  }
+
+  is_saved
+}
+
+// Drops the run without closing it, as a kill would, and returns its game.
+fn Run.kill(take self) -> Game { @game }
+
+fn Run.quit(take self) -> Game {
+  Run { keeper, game } = take self
+  keeper.close(game)
+  game
+}
+
+fn saved_by(keys: Str) -> Game {
+  var run = Run.new()
+  expect run.press(keys)
+  run.kill()
+}
+
+test "a missing folder is made, and each key is kept without closing" {
+  game = saved_by(each("", ">", ">q<", "q", ">qq"))
+  expect Run.new().game == game
+}
+
+test "a second game is kept out until the first has gone" {
+  var first = Run.new()
+  expect first.press(">qq")
+  before = copy Fs.files
+  expect Run.new() fails :in_use
+  expect Fs.files == before
+  game = first.quit()
+  expect Run.new().game == game
+}
+
+test "a file that's damaged or can't be read is refused, and left as it is" {
+  _ = saved_by(">qq")
+  before = copy Fs.files
+  path: Path = if each(true, false) { "state/chair" } else { "state/chair/save" }
+  chmod(path, 0)
+  expect Run.new() fails :unreadable
+  chmod(path, 0x1c0)
+  expect Fs.files == before
+
+  junk = each("junk", "")
+  Fs.files["state/chair/save"] = copy junk.bytes
+  expect Run.new() fails :damaged
+  expect io.read("state/chair/save") == junk.bytes
+}
+
+test "behind a folder that can't be entered, play goes on and what's saved is left as it is" {
+  game = saved_by(">qq")
+  Fs.denied = ["state/chair"]
+  var run = Run.new()
+  expect not run.press("q")
+  Fs.denied = []
+  expect not run.press(" ")
+  _ = run.quit()
+  expect Run.new().game == game
+}
+
+test "a folder that can only be read is carried on from, unsaved" {
+  game = saved_by(">qq")
+  chmod("state/chair/save", 0x100)
+  chmod("state/chair", 0x140)
+  var run = Run.new()
+  expect run.game == game and not run.press("z")
+}
+
+test "a save that finds the disk full keeps the keys before it, and is made good later" {
+  var run = Run.new()
+  expect run.press(">q")
+  before = copy run.game
+  Fs.free_bytes = each(0..5)
+  expect not run.press("qz")
+  if each(true, false) {
+    Fs.free_bytes = 1_000_000
+    expect run.press("")
+    game = run.kill()
+    expect Run.new().game == game
+  } else {
+    _ = run.kill()
+    expect Run.new().game == before
+  }
+}
+
+test "a folder that couldn't be made is used once it can be" {
+  Fs.files["state"] = []
+  var run = Run.new()
+  expect not run.press(">qq")
+  io.remove("state")
+  expect run.press("")
+  expect Run.new() fails :in_use
+  game = run.kill()
+  expect Run.new().game == game
+}
+
+test "a file or a folder that's removed during play is saved again" {
+  var run = Run.new()
+  expect run.press(">q")
+  if each(true, false) { io.remove_tree("state") } else { io.remove("state/chair/save") }
+  expect run.press("q")
+  game = run.kill()
+  expect Run.new().game == game
+}
+
+test "nothing is saved while the folder is away, and it all is once that's back" {
+  var run = Run.new()
+  expect run.press(">")
+  io.rename("state", "away")
+  io.save("state", "")
+  expect not run.press("qq")
+  io.remove("state")
+  io.rename("away", "state")
+  expect run.press("")
+  game = run.kill()
+  expect Run.new().game == game
+}
+
+test "a game that didn't have the folder never saves over another's" {
+  Fs.files["state"] = []
+  var late = Run.new()
+  io.remove("state")
+  var other = Run.new()
+  expect not late.press("q")
+  expect other.press(">qq")
+  game = other.quit()
+  expect not late.press(" q")
+  _ = late.quit()
+  expect Run.new().game == game
+}
+
+test "a power cut doesn't lose a night that has ended, or one that was closed" {
+  set_time_limit(300s)
+  var run = Run.new()
+  expect run.press(walk)
+  is_closed = each(true, false)
+  if is_closed {
+    run.game.start_another()
+    expect run.press(">qq")
+  }
+
+  game = if is_closed { run.quit() } else { run.kill() }
+  Disk.restart(each(0..10))
+  restored = Run.new().kill()
+  expect restored.diary == game.diary
+    and restored.app.night.minutes == if is_closed { 1 } else { 0 }
+}
