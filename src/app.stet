@@ -38,6 +38,9 @@ fn sum_of_feet(pose: Pose) -> Point {
   Point { x: pose.feet.sum(foot => foot.cell.x), y: pose.feet.sum(foot => foot.cell.y) }
 }
 
+// Whether there's anything to carry on with.
+pub fn App.differs_from_new(self) -> Bool { @night != Night.new(copy @night.town) }
+
 pub fn App.heading(self) -> Direction {
   if @night.has_seen_sea { :west } else { :east }
 }

@@ -1,4 +1,4 @@
-// The boxes that cover the map: how to play, whether to quit, the diary and how the night ended.
+// The boxes that cover the map: the help, whether to carry on or quit, the diary and the ending.
 import extra/term_ui as ui
 import extra/tui { Style }
 import ./game { Game }
@@ -40,17 +40,35 @@ pub fn help() -> Bool {
   is_done
 }
 
-// Returns true if the player wants to carry on.
-pub fn confirm_quit() -> Bool {
-  var carries_on = false
-  ui.dialog("quit", "Give up the night?", gap: 1, () => {
-    ui.text("The walk isn't saved.")
-    prompt("Y quits. N or Esc carries on.")
-    if is_letter_pressed('y') { ui.quit() }
-    if is_letter_pressed('n') or ui.is_pressed(:escape) { carries_on = true }
+pub type Resolve = carry_on | give_up
+
+// Asks what to do with the night that was saved.
+pub fn carry_on(outing: Night) -> Resolve? {
+  var choice: Resolve? = none
+  street = outing.town.street_at(outing.chair.pose.seat.x).name
+  way = if outing.has_seen_sea { "home" } else { "to the sea" }
+  ui.dialog("carry on", "Carry on?", width: :fixed(60), gap: 1, () => {
+    ui.text("{street}, {time_after(outing.minutes)}, on the way {way}.")
+    prompt("Space carries on. G gives up the night. Esc quits.")
+    if ui.is_pressed(:char(' ')) { choice = :carry_on }
+    if is_letter_pressed('g') { choice = :give_up }
+    if ui.is_pressed(:escape) { ui.quit() }
   })
 
-  carries_on
+  choice
+}
+
+pub fn confirm_quit(is_saved: Bool) -> Resolve? {
+  var choice: Resolve? = none
+  ui.dialog("quit", "Stop for now?", width: :fixed(60), gap: 1, () => {
+    ui.text(if is_saved { "The walk is saved." } else { "The walk isn't saved." })
+    prompt("Y quits. N or Esc carries on. G gives up the night.")
+    if is_letter_pressed('y') { ui.quit() }
+    if is_letter_pressed('n') or ui.is_pressed(:escape) { choice = :carry_on }
+    if is_letter_pressed('g') { choice = :give_up }
+  })
+
+  choice
 }
 
 // Returns true when it's dismissed.

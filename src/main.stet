@@ -6,6 +6,8 @@ import io
 import screen_io { ScreenIo }
 import terminal
 import extra/term_ui as ui
+import ./app { App }
+import ./game { Game }
 import ./streets
 import ./view { State }
 
@@ -20,7 +22,7 @@ fn run_on_screen(edit state: State) -> ui.Ending {
   options = ui.Options { uses_mouse: false, uses_alt: false }
   (ending, received) = terminal.full_screen(time_to_stop, screen => with ScreenIo = screen.io() {
     ui.run(edit state, options, (edit draft, edit provider) => with ui.View = edit provider {
-      view.show(edit draft)
+      view.show(edit draft, is_saved: false)
     })
   })
 
@@ -31,7 +33,7 @@ fn run_on_screen(edit state: State) -> ui.Ending {
 
 fn main() -> u8 {
   _ = cli.read<Options>("chair") catch e { return cli.report(e) }
-  var state = State.new(streets.seaside_town())
+  var state = State.new(Game.new(App.new(streets.seaside_town())))
   ending = run_on_screen(edit state) catch e {
     return io.report(1, "chair: can't use the terminal: {e}")
   }

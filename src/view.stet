@@ -8,7 +8,6 @@ import ./game { Game }
 import ./night { night_minutes, time_after }
 import ./scene
 import ./scenery { cell_height }
-import ./town { Town }
 import ./words
 
 const min_columns = 80
@@ -38,24 +37,36 @@ const other_keys: List<(Key, Command)> = [
   (:char(' '), :get_up),
 ]
 
-type Dialog = help | confirm_quit | diary
+type Dialog = help | carry_on | confirm_quit | diary
 
-pub type State { game: Game, dialog: Dialog? = :help }
+pub type State { pub readonly game: Game, dialog: Dialog? }
 
-pub fn State.new(take town: Town) -> State { State { game: Game.new(App.new(town)) } }
+pub fn State.new(take game: Game) -> State {
+  if game.app.differs_from_new() { return State { game, dialog: :carry_on } }
+
+  // Keys that came to nothing may still have left a message.
+  game.start_another()
+  State { game, dialog: :help }
+}
+
+fn State.resolve(edit self, choice: dialogs.Resolve?) {
+  if choice is some(:give_up) { @game.start_another() }
+  if choice is not none { @dialog = none }
+}
 
 // This runs again after every key, so the state only changes inside a handler.
-pub fn show(edit state: State) {
+pub fn show(edit state: State, is_saved: Bool) {
   ui.with_size((columns, rows) => {
     // No leg can be lifted unless its forecast is on the screen.
     if columns < min_columns or rows < min_rows {
       return ui.text("The chair needs a terminal of {min_columns} by {min_rows}. Ctrl-C quits.")
     }
 
-    show_night(state.game, rows)
+    show_night(state.game, is_saved, rows)
     match state.dialog {
       some(:help) => if dialogs.help() { state.dialog = none }
-      some(:confirm_quit) => if dialogs.confirm_quit() { state.dialog = none }
+      some(:carry_on) => state.resolve(dialogs.carry_on(state.game.app.night))
+      some(:confirm_quit) => state.resolve(dialogs.confirm_quit(is_saved))
       some(:diary) => if dialogs.diary(state.game) { state.dialog = none }
       none if state.game.app.night.is_over() => match dialogs.ending(state.game) {
         some(:another_night) => state.game.start_another()
@@ -85,9 +96,9 @@ fn handle_keys(edit game: Game) {
   if ui.is_pressed(:char('h'), mods: :ctrl) { game.obey(:take_back) }
 }
 
-fn show_night(game: Game, rows: Size) {
+fn show_night(game: Game, is_saved: Bool, rows: Size) {
   app = game.app
-  header(game)
+  header(game, is_saved)
   ui.canvas(height: :fixed(1), (edit frame) => draw_route(edit frame, app))
 
   // The two rows above the map and the three below it keep their size.
@@ -108,14 +119,16 @@ table style_for(tone: words.Tone) -> Style {
   :worried => Style { color: :red, bold: true }
 }
 
-fn header(game: Game) {
+fn header(game: Game, is_saved: Bool) {
   outing = game.app.night
   is_urgent = outing.minutes >= night_minutes - last_minutes
   ui.row(gap: 2, () => {
     ui.label("A Chair Steps Out", style: Style { bold: true })
     ui.label(outing.town.street_at(outing.chair.pose.seat.x).name)
     ui.spacer()
-    if not outing.is_over() {
+    if not is_saved {
+      ui.label("not saved", style: style_for(:worried))
+    } else if not outing.is_over() {
       (pace, tone) = words.pace(game.diary.lateness(outing))
       ui.label(pace, style: style_for(tone))
     }

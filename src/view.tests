@@ -5,10 +5,10 @@ import ./grid { Direction, Point }
 import ./planner
 import ./pose { Leg, Pose }
 import ./streets
-import ./town { Street }
+import ./town { Street, Town }
 import ./walks { walk }
 
-type Player { state: State, session: ui.Session }
+type Player { state: State, session: ui.Session, is_saved: Bool = true }
 
 fn Player.new(size: (Int, Int) = (80, 24)) -> Player {
   Player {
@@ -24,7 +24,7 @@ fn Player.press(edit self, keys: Str) -> Text {
 }
 
 fn Player.frame(edit self) -> Frame {
-  @session.render((edit provider) => with ui.View = edit provider { show(edit @state) })
+  @session.render((edit provider) => with ui.View = edit provider { show(edit @state, @is_saved) })
 }
 
 table arrow(direction: Direction) -> Str {
@@ -180,7 +180,7 @@ test "a screen of any size can be drawn" (columns: u8, rows: u8) {
 
 test "the game opens with how to play, which fits the screen and takes no moves" {
   var player = Player {
-    state: State.new(streets.seaside_town()),
+    state: State.new(Game.new(App.new(streets.seaside_town()))),
     session: ui.Session.new((80, 24)),
   }
 
@@ -193,8 +193,8 @@ test "the game opens with how to play, which fits the screen and takes no moves"
 
 test "Esc asks before it quits" {
   var player = Player.new()
-  expect player.press("\x1b").contains("Give up the night?") and not player.session.has_quit()
-  expect not player.press("n").contains("Give up the night?")
+  expect player.press("\x1b").contains("Stop for now?") and not player.session.has_quit()
+  expect not player.press("n").contains("Stop for now?")
   _ = player.press("y\x1b")
   expect not player.session.has_quit()
   _ = player.press("y")
@@ -713,4 +713,60 @@ test "the key line, the help and the ending mention D in full" {
     .press("?")
     .contains("D      open the diary, with tonight's times and the ones to beat")
   expect Player.new().press("q ".repeat(32)).contains("Esc quits. D opens the diary.")
+}
+
+// Starts the screen again on the same game, as the program does with one that was saved.
+fn Player.restart(edit self) -> Text {
+  self = Player { state: State.new(copy @state.game), session: ui.Session.new((80, 24)) }
+  @press("")
+}
+
+test "a night that differs from a new one starts with Carry on?, and Space shows it as it was" {
+  (keys, line) = each(
+    (">", "The Cafe Terrace, 23:00, on the way to the sea."),
+    (">q<", "The Cafe Terrace, 23:00, on the way to the sea."),
+    ("q", "The Cafe Terrace, 23:15, on the way to the sea."),
+    (walk[..360], "The Beach, 00:42, on the way home."),
+  )
+  var player = Player.new()
+  before = player.press(with_arrows(keys))
+  screen = player.restart()
+  expect screen.contains("Carry on?") and screen.contains(line)
+  expect screen.contains("Space carries on. G gives up the night. Esc quits.")
+  expect player.press(with_arrows("qwz<dny")) == screen
+  expect player.press(" ") == before
+}
+
+test "a night that's no different from a new one starts with the help" {
+  var player = Player.new()
+  _ = player.press(with_arrows(each("", "><", ">qz<", "z", "e")))
+  expect player.restart().contains("Press Space to play")
+  expect player.press(" ") == Player.new().press("")
+}
+
+test "Esc quits from Carry on?, and keeps the night" {
+  var player = Player.new()
+  _ = player.press(with_arrows(">qq"))
+  _ = player.restart()
+  _ = player.press("\x1b")
+  expect player.session.has_quit() and player.state.game.app.night.minutes == 1
+}
+
+test "G gives up from either box, which is a loss if any time had passed" {
+  (keys, score) = each((">qq", "Won 0, lost 1"), (">", "Won 0, lost 0"))
+  var player = Player.new()
+  _ = player.press(with_arrows(keys))
+  box = if each(true, false) { player.restart() } else { player.press("\x1b") }
+  expect box.contains("G gives up the night.")
+  expect player.press(each("g", "G")) == Player.new().press("")
+  expect player.read_diary()[0] == score
+}
+
+test "the header and Esc's box say whether the walk is saved" {
+  var player = Player.new()
+  expect player.press("\x1b").contains("The walk is saved.")
+  player.is_saved = false
+  expect player.press("").contains("The walk isn't saved.")
+  expect player.header_after("n>qq") == "The Cafe Terrace not saved 23:01"
+  expect player.header_after("qq ".repeat(night_minutes)).contains("not saved 07:")
 }
