@@ -36,3 +36,9 @@ test "it says so if there's no terminal" {
   Terminal.attached = false
   expect main() == 1 and Log.lines.any(line => line.contains("can't use the terminal"))
 }
+
+test "with no home to save in, play goes on" {
+  run_as_written()
+  Stdin.after(1s, " q\x1by")
+  expect main() == 0 and Stdout.out.contains("not saved")
+}

@@ -6,7 +6,7 @@ import ./planner
 import ./pose { Leg, Pose }
 import ./streets
 import ./town { Street, Town }
-import ./walks { walk }
+import ./walks { walk, with_arrows }
 
 type Player { state: State, session: ui.Session, is_saved: Bool = true }
 
@@ -390,15 +390,6 @@ const to_the_square = ">a^^>>a^s>sww^a^^<aqvq>^e>a^a>wws^sqq>>a^a>wvwqvqss>a^a>>
   + ">>wwa^as^sqvq>>>aas^swwqvq>>>s^>saawwqq>>>q>qwws^^sa^a>>ww>ssavvaqvq>>"
 
 const into_the_square = to_the_square + "wvw>ssaaq^>q"
-
-// Here ^, v, < and > stand for the arrows.
-fn with_arrows(keys: Str) -> Text {
-  keys
-    .replace("^", arrow(:north))
-    .replace("v", arrow(:south))
-    .replace("<", arrow(:west))
-    .replace(">", arrow(:east))
-}
 
 // The two rows under the map, as one line.
 fn read_message(screen: Str) -> Text {

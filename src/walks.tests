@@ -14,6 +14,11 @@ pub const walk = """
   sv<<saavqvqv<<w<w<
   """.replace("\n", "")
 
+// Returns what a terminal sends for these keys.
+pub fn with_arrows(keys: Str) -> Text {
+  keys.replace("^", "\x1b[A").replace("v", "\x1b[B").replace(">", "\x1b[C").replace("<", "\x1b[D")
+}
+
 pub fn commands_for(keys: Str) -> List<Command> { keys.char_list().map(key => command_for(key)) }
 
 table command_for(key: Char) -> Command {

@@ -1,0 +1,237 @@
+// These tests run the real main several times on one simulated machine.
+import extra/tui
+import server/scenarios { HostProcess, becomes_true, start_command }
+import ./main
+import ./walks { walk, with_arrows }
+
+fn on_a_machine(scene: fn()) {
+  scenarios.run(main.main, autostart: false, settings: ["HOME=/home/ann"], scene: scene)
+}
+
+const usual_folder = "/home/ann/.local/state/chair"
+
+fn screen_of(run: HostProcess) -> Text {
+  var pane = tui.Pane.new(80, 24, 0)
+  _ = pane.push(run.terminal_output().bytes)
+  pane.frame(0).text()
+}
+
+// Types the keys, and returns the screen once the game has had time to answer them.
+fn press(run: HostProcess, keys: Str) -> Text {
+  run.type_text(with_arrows(keys))
+  scenarios.wait(1s)
+  screen_of(run)
+}
+
+fn start_with_help(arguments: Str = "") -> HostProcess {
+  run = start_command(arguments, has_terminal: true)
+  expect press(run, "").contains("Press Space to play")
+  _ = press(run, " ")
+  run
+}
+
+fn start_with_carry_on(line: Str) -> HostProcess {
+  run = start_command("", has_terminal: true)
+  screen = press(run, "")
+  expect screen.contains("Carry on?") and screen.contains(line)
+  run
+}
+
+fn kill(run: HostProcess) {
+  run.signal(:kill)
+  expect run.wait_for_exit(1s) is not none
+}
+
+fn quit(run: HostProcess) {
+  run.type_text("\x1by")
+  expect run.wait_for_exit(1s) == 0
+}
+
+test "a walk that's stopped for now carries on as it was, with its steps to take back"
+    with scenarios {
+  on_a_machine(() => {
+    first = start_with_help()
+    before = press(first, ">qq")
+    box = press(first, "\x1b")
+    expect box.contains("Stop for now?") and box.contains("The walk is saved.")
+    first.type_text("y")
+    expect first.wait_for_exit(1s) == 0
+
+    second = start_with_carry_on("The Cafe Terrace, 23:01, on the way to the sea.")
+    expect press(second, " ") == before
+    screen = press(second, "z")
+    expect screen.contains("takes back a step") and screen.contains("23:01")
+    expect press(second, "z").contains("There's no step to take back.")
+  })
+}
+
+test "no signal undoes a fall" with scenarios {
+  on_a_machine(() => {
+    first = start_with_help()
+    fallen = press(first, walk[..152] + "ssvww")
+    first.signal(each(:kill, :term, :hup))
+    expect first.wait_for_exit(1s) is not none
+
+    second = start_with_carry_on("Fountain Square, 23:59, on the way to the sea.")
+    expect press(second, " ") == fallen
+    expect fallen.contains("Over it goes!") and fallen.contains("18 min ahead")
+    screen = press(second, " ")
+    expect screen.contains("W place") and screen.contains("nowhere safe to stand")
+    expect press(second, "w").contains("6 min ahead  00:14")
+    expect press(second, " w").contains("9 min behind  00:29")
+  })
+}
+
+test "a walk is won across a Ctrl-C, and the diary keeps it across a kill" with scenarios {
+  set_time_limit(300s)
+  on_a_machine(() => {
+    first = start_with_help()
+    expect press(first, walk[..360]).contains("73 min ahead  00:42")
+    first.type_text("\x03")
+    expect first.wait_for_exit(1s) == 130
+
+    second = start_with_carry_on("The Beach, 00:42, on the way home.")
+    ending = press(second, " " + walk[360..])
+    expect ending.contains("at 02:20") and ending.contains("That's your best night yet.")
+    page = press(second, "d")
+    expect page.contains("Won 1, lost 0") and page.contains("Best: 02:20, 0 falls")
+    kill(second)
+
+    third = start_with_help()
+    again = press(third, walk)
+    expect again.contains("at 02:20") and not again.contains("best night")
+    expect press(third, "d") == page.replace("Won 1", "Won 2")
+  })
+}
+
+test "a night that's lost or given up is counted once, though the game is killed" with scenarios {
+  on_a_machine(() => {
+    first = start_with_help()
+    expect press(first, "q ".repeat(31)).contains("445 min behind  06:45")
+    expect press(first, "q").contains("still hasn't seen")
+    kill(first)
+
+    second = start_with_help()
+    page = press(second, "d")
+    expect page.contains("Won 0, lost 1") and page.contains("No best night yet")
+    expect press(second, " >qq\x1bg").contains("23:00  opens")
+    expect press(second, "d").contains("Won 0, lost 2")
+    expect press(second, " >\x1bgd").contains("Won 0, lost 2")
+    kill(second)
+    expect press(start_with_help(), "d").contains("Won 0, lost 2")
+  })
+}
+
+fn expect_refusal(reason: Str) {
+  expect scenarios.run_command("")
+    == scenarios.CommandResult { exit_code: 1, stderr: "chair: {usual_folder}: {reason}\n" }
+}
+
+test "a folder that's in use or damaged is named in one line, and left as it is" with scenarios {
+  on_a_machine(() => {
+    first = start_with_help()
+    _ = press(first, ">qq")
+    expect_refusal("another game is using it")
+    quit(start_with_help("--save elsewhere"))
+    quit(first)
+
+    scenarios.write_file("{usual_folder}/save", "junk")
+    expect_refusal("what's saved there is damaged")
+    expect scenarios.read_file("{usual_folder}/save") == "junk"
+  })
+}
+
+fn has_answered(run: HostProcess) -> Bool {
+  run.exit_code() is not none or screen_of(run).contains("Press Space to play")
+}
+
+test "of several games that start at once, just one gets the folder" with scenarios {
+  on_a_machine(() => {
+    runs = simulate(only: [], () => {
+      started = List.filled_by(3, _ => start_command("", has_terminal: true))
+
+      // A simulation can hold a game up, so wait until each has either drawn or ended.
+      expect becomes_true(1m, () => started.all(run => has_answered(run)))
+      started
+    })
+
+    expect runs.count(run => run.exit_code() == 1) == 2
+    expect runs.count(run => screen_of(run).contains("Press Space to play")) == 1
+  })
+}
+
+test "play goes on if the folder can't be made" with scenarios {
+  on_a_machine(() => {
+    scenarios.write_file("plain", "")
+    run = start_with_help(each("--save plain/chair", "--save plain"))
+    expect press(run, ">qq").contains("not saved  23:01")
+    expect press(run, "\x1b").contains("The walk isn't saved.")
+  })
+}
+
+test "the header says not saved until a save succeeds" with scenarios {
+  on_a_machine(() => {
+    run = start_with_help()
+    scenarios.set_disk_fault(:full)
+    expect press(run, ">qq").contains("not saved  23:01")
+    scenarios.set_disk_fault(:ok)
+    box = press(run, "\x1b")
+    expect box.contains("on pace  23:01") and box.contains("The walk is saved.")
+    kill(run)
+    _ = start_with_carry_on("The Cafe Terrace, 23:01")
+  })
+}
+
+test "XDG_STATE_HOME comes before HOME, unless it's empty" with scenarios {
+  (state, folder) = each(("/state", "/state/chair"), ("", usual_folder))
+  scenarios.run(
+    main.main,
+    autostart: false,
+    settings: ["HOME=/home/ann", "XDG_STATE_HOME={state}"],
+    () => {
+      quit(start_with_help())
+      expect scenarios.read_file_bytes("{folder}/save") is not none
+    },
+  )
+}
+
+// Each of these is a night and a diary that the keys below lead to, in order.
+const moments = [
+  ("06:30  opens", "Won 0, lost 0"),
+  ("06:45  opens", "Won 0, lost 0"),
+  ("23:00  opens", "Won 0, lost 1"),
+  ("23:15  opens", "Won 0, lost 1"),
+  ("23:00  opens", "Won 0, lost 2"),
+]
+
+test "whenever a game is killed or its disk fails, what it showed as saved is kept" with scenarios {
+  set_time_limit(300s)
+  on_a_machine(() => {
+    run = start_with_help()
+    _ = press(run, "q ".repeat(30))
+    var shown = 0, typed = 0
+
+    // A power cut may lose the latest keys, so keeper.tests tries that.
+    simulate(only: [:crash, :error], () => {
+      for (keys, answer) in [
+        ("q ", "06:45"),
+        ("q", "07:00"),
+        ("nq ", "23:15"),
+        ("\x1bg", "23:00"),
+      ] {
+        run.type_text(keys)
+        typed += 1
+        has_shown = becomes_true(1m, () => screen_of(run).contains("{answer}  opens"))
+        if not has_shown { break }
+        if not screen_of(run).contains("not saved") { shown = typed }
+      }
+    })
+
+    run.signal(:kill)
+    scenarios.wait(1s)
+    page = press(start_command("", has_terminal: true), " d")
+    expect moments[shown..=typed].any(
+      ((clock, score)) => page.contains(clock) and page.contains(score)
+    )
+  })
+}
