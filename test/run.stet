@@ -40,11 +40,13 @@ fn walk_late(terminal: net.Conn, steps: Size) {
   take_the_walk(terminal)
 }
 
-fn main() {
+// Every game is saved in state/chair, under the script's own folder.
+fn start_game() -> exec.Child {
   program = settings.program("PROGRAM") else panic("PROGRAM isn't set")
   options = exec.Start {
     input: :terminal,
     output: :terminal,
+    error: :terminal,
     rows: 24,
     columns: 80,
     settings: [exec.EnvVar { name: "XDG_STATE_HOME", value: "state" }],
@@ -52,6 +54,11 @@ fn main() {
   }
 
   :started(child) = exec.start(program, options) else panic("it didn't start")
+  child
+}
+
+fn play_three_nights() {
+  child = start_game()
   terminal = Exec.stream(child, :input) else panic("it has no terminal")
   var screen = tui.Pane.new(80, 24, 0)
   wait_for(terminal, edit screen, "Press Space to play")
@@ -75,4 +82,42 @@ fn main() {
   // Read to the end, since it can't end while the terminal's buffer is full.
   while tasks.limit_waits(10s, () => terminal.next()) is not none {}
   if not exec.wait_for_end(child) is :exited(0) { panic("it didn't end cleanly") }
+}
+
+// Adds 10,000 keys to the night that was left, which is far more than a walk needs.
+fn kill_a_long_night() {
+  child = start_game()
+  terminal = Exec.stream(child, :input) else panic("it has no terminal")
+  var screen = tui.Pane.new(80, 24, 0)
+  wait_for(terminal, edit screen, "The Cafe Terrace, 23:15, on the way to the sea.")
+
+  second = start_game()
+  its_terminal = Exec.stream(second, :input) else panic("it has no terminal")
+  var its_screen = tui.Pane.new(80, 24, 0)
+  wait_for(its_terminal, edit its_screen, "state/chair: another game is using it")
+  if not exec.wait_for_end(second) is :exited(1) { panic("a second game didn't exit with 1") }
+
+  _ = tasks.all(
+    () => wait_for(terminal, edit screen, "23:30  opens"),
+    () => terminal.add(with_arrows("  {">qz<".repeat(2500)}q").bytes),
+  )
+  if not exec.stop(child, :kill, 1s) is :killed(9) { panic("it wasn't killed") }
+}
+
+fn carry_on_after_the_kill() {
+  child = start_game()
+  terminal = Exec.stream(child, :input) else panic("it has no terminal")
+  var screen = tui.Pane.new(80, 24, 0)
+  wait_for(terminal, edit screen, "The Cafe Terrace, 23:30, on the way to the sea.")
+  terminal.add(" ".bytes)
+  wait_for(terminal, edit screen, "Over it goes!")
+  terminal.add("d".bytes)
+  wait_for(terminal, edit screen, "Won 2, lost 1")
+  wait_for(terminal, edit screen, "Best: 02:20, 0 falls")
+}
+
+fn main() {
+  play_three_nights()
+  kill_a_long_night()
+  carry_on_after_the_kill()
 }
