@@ -11,6 +11,8 @@ pub type Diary {
   // It's frozen because the view copies its state for every key.
   pub readonly best: Frozen<App>? = none,
 }
+  // **The diary.** The best is a night that was won, and there's one as soon as any has been.
+  claim if @best is some(best) { @won > 0 and best.night.phase() is :home } else { @won == 0 }
 
 pub fn Diary.new() -> Diary { Diary {} }
 
@@ -23,6 +25,16 @@ pub fn Diary.of(won: Size, lost: Size, take best: App?) -> Diary? {
 
 // Counts a night that has ended or been given up. Returns true if it's the new best.
 pub fn Diary.enter(edit self, app: App) -> Bool {
+  claim is_entered(old self, app, self)
+  claim result == is_better(app.night, old self)
+
+  // The best never gets worse.
+  claim if old @best is some(was) {
+    @best is some(now)
+      and now.night.minutes <= was.night.minutes
+      and (now.night.minutes < was.night.minutes or now.night.falls <= was.night.falls)
+  }
+
   if app.night.phase() is not :home {
     @lost += 1
     return false
@@ -32,6 +44,29 @@ pub fn Diary.enter(edit self, app: App) -> Bool {
   if @best is some(best) and not beats(app.night, best.night) { return false }
   @best = Frozen.of(copy app)
   true
+}
+
+// Whether `after` is `before` with this night counted once, and kept if it's the best.
+pub spec fn is_entered(before: Diary, app: App, after: Diary) -> Bool {
+  spec wins = if app.night.phase() is :home { 1 } else { 0 }
+  after.won == before.won + wins
+    and after.lost == before.lost + 1 - wins
+    and if is_better(app.night, before) {
+      after.best is some(best) and best.value == app
+    } else {
+      after.best == before.best
+    }
+}
+
+// The best is the earliest win, then the one with fewer falls, then the older.
+pub spec fn is_better(tonight: Night, diary: Diary) -> Bool {
+  tonight.phase() is :home
+    and if diary.best is some(best) {
+      tonight.minutes < best.night.minutes
+        or (tonight.minutes == best.night.minutes and tonight.falls < best.night.falls)
+    } else {
+      true
+    }
 }
 
 fn beats(win: Night, other: Night) -> Bool {

@@ -1,6 +1,6 @@
 // One night after another, each entered in the diary as it ends.
 import ./app { App, Command }
-import ./diary { Diary }
+import ./diary { Diary, is_better, is_entered }
 
 pub type Game {
   pub readonly app: App,
@@ -17,6 +17,15 @@ pub fn Game.new(take app: App, take diary: Diary = Diary.new()) -> Game {
 }
 
 pub fn Game.obey(edit self, command: Command) {
+  // **The diary.** A night is counted by the command that ends it, and by no other.
+  claim if (old @app).night.is_over() {
+    self == old self
+  } else if @app.night.is_over() {
+    is_entered(old @diary, @app, @diary) and @is_new_best == is_better(@app.night, old @diary)
+  } else {
+    @diary == old @diary
+  }
+
   if @app.night.is_over() { return }
 
   @app.obey(command)
@@ -25,6 +34,12 @@ pub fn Game.obey(edit self, command: Command) {
 
 // Gives up tonight, unless it's over, and starts a new night.
 pub fn Game.start_another(edit self) {
+  // Giving up is a loss if any time had passed. A night that's over has been counted already.
+  claim @diary.lost - old @diary.lost
+    == if (old @app).night.is_over() or old @app.night.minutes == 0 { 0 } else { 1 }
+  claim @diary.won == old @diary.won and @diary.best == old @diary.best
+  claim @app == App.new(old @app.night.town) and not @is_new_best
+
   if not @app.night.is_over() and @app.night.minutes > 0 { _ = @diary.enter(@app) }
   (@app, @is_new_best) = (App.new(copy @app.night.town), false)
 }

@@ -46,6 +46,7 @@ spec fn is_grounded(pose: Pose, town: Town) -> Bool {
 
 pub fn Night.new(take town: Town) -> Night {
   claim result.minutes == 0 and not result.has_seen_sea and not result.has_past()
+  claim result.stamps.is_empty() and result.town == old town
 
   chair = Chair.standing_at(town, town.home()) else panic("there's no room under the table")
   Night { town, chair }
@@ -115,6 +116,13 @@ pub fn Night.play(edit self, move: Move) -> Outcome {
         @chair.pose.lifted != some(leg) and @town.ground(@chair.pose.foot(leg).cell) is :surf
       }))
 
+  // **Landmarks.** A move stamps each one that it reaches in its turn, and changes no other stamp.
+  claim if result is :stands(_) {
+    adds_stamps(old @stamps, self) and not @is_at_landmark(@stamps.size)
+  } else {
+    @stamps == old @stamps
+  }
+
   outcome = @forecast(move)
   match outcome {
     :stands(next) => {
@@ -125,7 +133,11 @@ pub fn Night.play(edit self, move: Move) -> Outcome {
       @chair = next
       @minutes += minutes_for(move)
       if is_paddling(next.pose, @town) { @has_seen_sea = true }
-      while @is_at_landmark(@stamps.size) { @stamps.push(@minutes) }
+      while @is_at_landmark(@stamps.size) {
+        invariant adds_stamps(old @stamps, self)
+
+        @stamps.push(@minutes)
+      }
     }
     :tips(_) => {
       @falls += 1
@@ -145,6 +157,15 @@ fn Night.is_at_landmark(self, passed: Size) -> Bool {
     some(:home) => @phase() is :home
     none => false
   }
+}
+
+// Whether `after` has these stamps, and then only its own minute for landmarks that it's at.
+spec fn adds_stamps(stamps: [Size], after: Night) -> Bool {
+  stamps.size <= after.stamps.size
+    and after.stamps[..stamps.size] == stamps
+    and every passed in stamps.size..after.stamps.size {
+      after.stamps[passed] == after.minutes and after.is_at_landmark(passed)
+    }
 }
 
 // Each lift remembers the stance before it, and no move forgets one.

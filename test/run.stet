@@ -114,6 +114,7 @@ fn carry_on_after_the_kill() {
   terminal.add("d".bytes)
   wait_for(terminal, edit screen, "Won 2, lost 1")
   wait_for(terminal, edit screen, "Best: 02:20, 0 falls")
+  _ = take child
 }
 
 fn main() {
