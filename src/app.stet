@@ -29,10 +29,41 @@ pub fn App.new(take town: Town) -> App {
 
 // Returns the night that these commands make, or none if it would have ignored one of them.
 pub fn App.replay(town: Town, commands: [Command]) -> App? {
+  claim result
+    == if played(town, commands) is some(app) and app.commands == commands {
+      some(app)
+    } else {
+      none
+    }
+
+  claim if result is some(app) { app.night.town == town and app.is_played() }
+
   var app = App.new(copy town)
-  for command in commands { app.obey(command) }
+  for at, command in commands {
+    invariant played(town, commands[..at]) == some(app) and app.night.town == town
+
+    app.obey(command)
+  }
+
   if app.commands == commands { app } else { none }
 }
+
+// The night that a player gets by giving these commands from the start, or none after a panic.
+pub spec fn played(town: Town, commands: [Command]) -> App? {
+  last = commands.last() else return at_the_start(town)
+  after_obeying(try played(town, commands[..commands.size - 1]), last)
+}
+
+// These two are optional so that `played` needn't prove that they can't panic.
+fn at_the_start(town: Town) -> App? { App.new(copy town) }
+
+fn after_obeying(take app: App, command: Command) -> App? {
+  app.obey(command)
+  app
+}
+
+// Whether a night is just what its own commands make.
+pub spec fn App.is_played(self) -> Bool { played(@night.town, @commands) == some(self) }
 
 fn sum_of_feet(pose: Pose) -> Point {
   Point { x: pose.feet.sum(foot => foot.cell.x), y: pose.feet.sum(foot => foot.cell.y) }

@@ -12,12 +12,15 @@ pub type Diary {
   pub readonly best: Frozen<App>? = none,
 }
   // **The diary.** The best is a night that was won, and there's one as soon as any has been.
+  claim if @best is some(best) { best.is_played() }
   claim if @best is some(best) { @won > 0 and best.night.phase() is :home } else { @won == 0 }
 
 pub fn Diary.new() -> Diary { Diary {} }
 
 // Returns a diary with these entries, or none if no run of nights could have left them.
 pub fn Diary.of(won: Size, lost: Size, take best: App?) -> Diary? {
+  proved require if best is some(app) { app.is_played() }
+
   some(app) = take best else return if won == 0 { Diary { lost } } else { none }
   if won == 0 or app.night.phase() is not :home { return none }
   Diary { won, lost, best: Frozen.of(app) }
@@ -25,6 +28,8 @@ pub fn Diary.of(won: Size, lost: Size, take best: App?) -> Diary? {
 
 // Counts a night that has ended or been given up. Returns true if it's the new best.
 pub fn Diary.enter(edit self, app: App) -> Bool {
+  proved require app.is_played()
+
   claim is_entered(old self, app, self)
   claim result == is_better(app.night, old self)
 

@@ -8,10 +8,15 @@ pub type Game {
   // Whether tonight has ended as the diary's best.
   pub readonly is_new_best: Bool = false,
 }
+  // **Carrying on.** Tonight's commands hold all of tonight, so replaying them restores it.
+  claim @app.is_played()
+  claim if @diary.best is some(best) { best.night.town == @app.night.town }
 
 pub fn Game.new(take app: App, take diary: Diary = Diary.new()) -> Game {
   // Nothing would say whether a night that's over has been counted.
   require not app.night.is_over()
+  proved require app.is_played()
+  proved require if diary.best is some(best) { best.night.town == app.night.town }
 
   Game { app, diary }
 }

@@ -45,14 +45,43 @@ fn unfinished(game: Game) -> [Command] {
   if game.app.night.is_over() { [] } else { game.app.commands }
 }
 
+fn page_for(game: Game) -> Page {
+  (won, lost) = (game.diary.won, game.diary.lost)
+  Page { won, lost, best: game.diary.best?.commands, tonight: unfinished(game) }
+}
+
+// Returns none if the rules couldn't have produced this page.
+fn game_from(town: Town, page: Page) -> Game? {
+  // **Carrying on.** Any game's page is accepted, and gives back its diary and unfinished night.
+  claim every game: Game {
+    if game.app.night.town == town and page == page_for(game) {
+      result is some(restored) and restores(game, restored)
+    }
+  }
+
+  best: App? = if page.best is some(commands) { try App.replay(town, commands) } else { none }
+  diary = try Diary.of(page.won, page.lost, best)
+  tonight = try App.replay(town, page.tonight)
+  if tonight.night.is_over() { none } else { Game.new(tonight, diary) }
+}
+
+spec fn restores(game: Game, restored: Game) -> Bool {
+  restored.diary == game.diary
+    and if game.app.night.is_over() {
+      restored.app.commands.is_empty()
+    } else {
+      restored.app == game.app
+    }
+}
+
 // Returns a whole file.
 pub fn write(game: Game) -> (List<u8>, Written) {
-  (won, lost, tonight) = (game.diary.won, game.diary.lost, unfinished(game))
-  page = bytes.encode(Page { won, lost, best: game.diary.best?.commands, tonight })
-  checksum = crc32(0, page)
-  file = concat([u32(page.size).be_bytes(), page, checksum.be_bytes()])
+  page = page_for(game)
+  encoded = bytes.encode(page)
+  checksum = crc32(0, encoded)
+  file = concat([u32(encoded.size).be_bytes(), encoded, checksum.be_bytes()])
   size = file.size
-  (file, Written { size, checksum, nights: won + lost, tonight })
+  (file, Written { size, checksum, nights: page.won + page.lost, tonight: page.tonight })
 }
 
 // Returns the entries that bring the file up to date, or none if it has to be written anew.
@@ -81,11 +110,7 @@ fn entry(edit checksum: u32, code: u8) -> List<u8> {
 
 pub fn read(town: Town, file: [u8]) -> Game {
   page = read_page(file) else fail Flaw.damaged
-  best = page.best.map(commands => App.replay(town, commands) else fail Flaw.impossible)
-  diary = Diary.of(page.won, page.lost, best) else fail Flaw.impossible
-  tonight = App.replay(town, page.tonight) else fail Flaw.impossible
-  if tonight.night.is_over() { fail Flaw.impossible }
-  Game.new(tonight, diary)
+  game_from(town, page) else fail Flaw.impossible
 }
 
 // Returns the page, with the entries' commands added to tonight's.
