@@ -1,7 +1,11 @@
 # Notes
 
 ## Open questions about the spec
-None.
+- Does "however the game was stopped" include a power cut? I took it to mean quitting, signals and
+  kills, since waiting for the disk at each key would slow the keys. The game waits for it at the start,
+  when a night ends or is given up, and on quitting. A power cut in between can lose the keys since
+  then, even a fall, or on some disks leave a file that's refused as damaged. For the same reason, a
+  killed game's file that has lost its last keys reads as an earlier moment, and not as damaged.
 
 ## Rules that must always hold
 1. **Balance.** The chair stands exactly when the weight of chair and cat together is within its
@@ -72,5 +76,7 @@ None.
 - The game starts with "Carry on?" if an unfinished night differs from a new one, even by a shift of
   the seat, and otherwise with the help. The night that G starts doesn't show the help.
 - A save that failed is tried again at each key, and on quitting. "not saved" shows at the ending too.
+- A folder behind one that can't be entered counts as one that can't be made, and so does having no
+  `--save`, `$XDG_STATE_HOME` or `$HOME`.
 - If the folder couldn't be made, or is removed during play, the game saves there once it can, unless
   another game has saved there first. Then it stays "not saved", and leaves that game's diary alone.

@@ -17,7 +17,9 @@ It needs a terminal of at least 80 by 24, and looks best in 256 colors.
 | `R` | Hooks a nearby railing, or lets go |
 | `Z`, Backspace or Ctrl-H | Takes back a step, but not the time that it took |
 | Space | Gets up after a fall |
-| `?`, Esc | Help, quit |
+| `D` | Opens the diary |
+| `?`, Esc | Help, stop for now |
+| `G` | Gives up the night, in Esc's box or in "Carry on?" |
 
 The weight `◆` has to stay on the green patch between the supports. Each leg has a card that says
 whether it `holds` or `TIPS`, and where the cat will slide, from `o` to `@`. If it tips, the card
@@ -29,6 +31,18 @@ A lifted foot's safe footholds are marked `○`. If it has none, the message und
 
 A step, a lean or a hook takes a minute, and a fall takes 15. A very good walk takes about 200 of the
 night's 480. NOTES.md has the finer rules.
+
+The header says whether you're ahead of or behind the targets at twelve landmarks. The diary lists
+them, with the nights won and lost. Once you've won, the targets are your best night's times.
+
+## Saving
+Every key is saved before its result is drawn, so you can stop at any time, and the next game offers to
+carry on. The night and the diary are in the file `save`, in the folder `chair` under
+`$XDG_STATE_HOME`, or else under `~/.local/state`. `--save FOLDER` uses another.
+
+If a save fails, play goes on, and the header says `not saved` until one succeeds. If another game is
+using the folder, or its file is unreadable, damaged or impossible, the game says which and exits with
+1. Move the file away to start afresh. A power cut during play may lose the latest keys (see NOTES.md).
 
 ## What's proved
 - **Balance.** The chair stands exactly when the combined weight isn't beyond all of its supports in
@@ -61,6 +75,15 @@ night's 480. NOTES.md has the finer rules.
   exactly when it has been reached, the seat is under the table with all four feet down, and the clock
   hasn't passed the hour. The seat has to be back before 07:00, since the night ends on the move that
   strikes it, even if one more shift would have got the chair home.
+- **Landmarks.** A move stamps each landmark that it reaches in its turn with the clock after that
+  move, and changes no other stamp. Taking back restores the stamps. Which places the landmarks are,
+  and telling that the chair is at one, are only tested.
+- **The diary.** A night is counted once, as a win or a loss, by the command that ends it. Giving up is
+  a loss just if time had passed. The best is a night that commands can win from the start, and is
+  replaced only by an earlier win, or one as early with fewer falls.
+- **Carrying on.** What's taken from a game to be saved gives back exactly its diary and its unfinished
+  night. Whatever is read, the night is one that commands lead to from the start, so all of the above
+  holds for it. Getting it to the disk and back is only tested.
 
 The proofs start at a command, such as "this leg", and stop at the game's state. They hold for any
 town, so they say nothing about this one's layout, the keyboard or the screen.
@@ -79,6 +102,12 @@ town, so they say nothing about this one's layout, the keyboard or the screen.
 - That the help's deadline is the real one: a last step that ends at 06:59 wins, and at 07:00 it loses.
 - That no leg is pinned while there's no step to take back. Every such stance in this town is tried.
 - Which wall or railing a brace takes in a tie, and which foothold a lifted foot swings to, if any.
+- That a file reads back as it was written, and that a change to any one bit is refused.
+- That what the screen showed as saved outlasts a kill or a failing disk, so that no night is counted
+  twice or lost across a restart. These are simulated, and a script kills the built program too.
+- That the diary, and a night that was quit, outlast a simulated power cut.
+- That only one game uses a folder, and that a refused folder is left as it is.
+- The pace, its targets, and when "Carry on?" is offered.
 - Reading the street plans, the endings, and all other drawing.
 
 Arithmetic and indexes that the compiler doesn't prove safe are checked at run time, and the proofs
@@ -88,4 +117,9 @@ are about calls that pass those checks.
 The rules are in src/balance, pose, cat, chair and night, and know nothing of the screen.
 src/rulebook.stet says again when each move is allowed and what it does, for the proofs, so a change to
 a move goes there too. The town is drawn as text in src/streets.stet. If you change it, test/run.stet
-needs a new walk.
+and src/walks.tests need a new walk.
+
+src/game.stet enters each night in the diary, src/save_file.stet has the file's format, and
+src/keeper.stet writes it. A night is saved as its commands, and so is the best one. So a change to the
+town, to a move or to where a lifted foot swings changes what old files mean, and needs a way to carry
+them over.
