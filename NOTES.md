@@ -1,11 +1,7 @@
 # Notes
 
 ## Open questions about the spec
-- Does "however the game was stopped" include a power cut? I took it to mean quitting, signals and
-  kills, since waiting for the disk at each key would slow the keys. The game waits for it at the start,
-  when a night ends or is given up, and on quitting. A power cut in between can lose the keys since
-  then, even a fall, or on some disks leave a file that's refused as damaged. For the same reason, a
-  killed game's file that has lost its last keys reads as an earlier moment, and not as damaged.
+None.
 
 ## Rules that must always hold
 1. **Balance.** The chair stands exactly when the weight of chair and cat together is within its
@@ -21,11 +17,15 @@
 8. **No false offers.** While a leg is up, the message offers another `○` only if there is one, and
    says that the foot has nowhere safe to stand only if that's so.
 9. **Carrying on.** Whatever the screen has shown is kept, unless it says "not saved". However the
-   game was stopped, the same keys give the same night, so quitting never undoes a fall.
+   game was stopped, the same keys give the same night, so quitting never undoes a fall. That means
+   quitting, signals and kills, and not a power cut.
 10. **The diary.** Each night is counted at most once, and each that ends is counted. The best is a
     night that I really won, and never gets worse.
 11. **The folder.** Nothing in it can put the chair in a stance that the rules forbid. If it's in
     use, unreadable, damaged or holds an impossible night, what's saved is left untouched.
+12. **Keeping on.** K doesn't move the chair, the cat or the clock.
+13. **A late walk.** After K, every move has the same result, and takes the same time, as it would have
+    before 07:00.
 
 ## Other rules
 - Each leg has its own key, which lifts it and then places it. The arrows shift the seat, or aim the
@@ -61,7 +61,11 @@
 - Letting go of a brace by its key takes a minute too. Shifting, lifting and aiming take none.
 - Taking back the step that reached the sea means that the sea has to be reached again.
 - The night ends on the move that strikes 07:00, even if only a shift remains. So the latest win is at
-  06:59.
+  06:59. K and that shift then give "Home late", at 07:00 and "0 minutes after opening".
+- K only works in the "Opening time" box. Play goes on from just where the chair was, fallen or not,
+  with no second deadline, until it has reached the sea and is back under the table.
+- A night that K goes on with was lost at 07:00, and stays one loss. Getting home late isn't a win or a
+  best, and giving up isn't another loss. Its landmarks are still stamped, including the table.
 - The chair is under the table when the middle of its seat is.
 - In a terminal smaller than 80 by 24, no move can be made, since the cards wouldn't fit.
 - The twelve landmarks are the five streets that the middle of the seat enters going out, the sea, the
@@ -70,12 +74,19 @@
 - The targets are the best night's stamps. Before a win they're 23:20, 23:45, 00:20, 01:10, 01:45,
   01:55, 02:25, 03:25, 04:00, 05:05, 05:35 and 06:00.
 - Lateness is the greater of the last stamp minus its target (0 with no stamp), and the clock minus the
-  next landmark's target. The header shows it until the night ends.
+  next landmark's target. The header shows it until the night ends. After K it says "late" in its
+  place, until the chair is home.
 - A night is entered in the diary the moment it ends. Giving up is a loss if any time had passed, and
   otherwise isn't counted. The best is the earliest win, then the one with fewer falls, then the older.
 - The game starts with "Carry on?" if an unfinished night differs from a new one, even by a shift of
   the seat, and otherwise with the help. The night that G starts doesn't show the help.
-- A save that failed is tried again at each key, and on quitting. "not saved" shows at the ending too.
+- A late walk is saved from K on, and is carried on like any unfinished night. If the game stops at the
+  "Opening time" box, the next one starts a new night.
+- A save that failed is tried again at each key, and on quitting. "not saved" takes the place of the
+  pace or of "late", and shows at the ending too.
+- The game waits for the disk at the start, when a night or a late walk ends or is given up, at K, and
+  on quitting. A power cut in between can lose the keys since then, even a fall, or on some disks leave
+  a file that's refused as damaged. A file that has lost its last keys reads as an earlier moment.
 - A folder behind one that can't be entered counts as one that can't be made, and so does having no
   `--save`, `$XDG_STATE_HOME` or `$HOME`.
 - If the folder couldn't be made, or is removed during play, the game saves there once it can, unless
