@@ -11,7 +11,8 @@ pub const night_minutes = 8 * 60
 
 pub const fall_minutes = 15
 
-pub type Phase = outward | homeward | home | late
+// The last three are endings, though the chair can keep walking from `late`.
+pub type Phase = outward | homeward | home | late | home_late
 
 // What taking back a step restores. The clock isn't part of it.
 data Stance { chair: Chair, has_seen_sea: Bool, stamps: List<Size> }
@@ -22,6 +23,8 @@ pub type Night {
   pub readonly has_seen_sea: Bool = false,
   pub readonly minutes: Size = 0,
   pub readonly falls: Size = 0,
+  // Whether the player has chosen to go on after opening time.
+  pub readonly has_kept_walking: Bool = false,
   // The minute at which each landmark was reached, so far.
   pub readonly stamps: List<Size> = [],
   // The stance before each lift.
@@ -39,6 +42,7 @@ pub type Night {
   claim every i in 0..@past.size {
     every j in 0..i { @past[i].has_seen_sea or not @past[j].has_seen_sea }
   }
+  claim if @has_kept_walking { @minutes >= 480 }
 
 spec fn is_grounded(pose: Pose, town: Town) -> Bool {
   has_footing(pose, town) and has_real_brace(pose, town) and is_in_the_open(pose, town)
@@ -46,34 +50,54 @@ spec fn is_grounded(pose: Pose, town: Town) -> Bool {
 
 pub fn Night.new(take town: Town) -> Night {
   claim result.minutes == 0 and not result.has_seen_sea and not result.has_past()
-  claim result.stamps.is_empty() and result.town == old town
+  claim result.stamps.is_empty() and result.town == old town and not result.has_kept_walking
 
   chair = Chair.standing_at(town, town.home()) else panic("there's no room under the table")
   Night { town, chair }
 }
 
 pub fn Night.phase(self) -> Phase {
+  spec is_home =
+    @has_seen_sea and @town.ground(@chair.pose.seat) is :under_table and @chair.pose.lifted is none
+
   // **Opening time.**
-  claim (result is :home)
-    == (@has_seen_sea
-      and @town.ground(@chair.pose.seat) is :under_table
-      and @chair.pose.lifted is none
-      and @minutes <= 480)
-  claim (result is :home | :late) or @minutes < 480
+  claim (result is :home) == (is_home and @minutes <= 480 and not @has_kept_walking)
+  claim (result is :home | :late) or @minutes < 480 or @has_kept_walking
   claim if result is :late { @minutes >= 480 }
 
-  if @has_seen_sea and is_under_table(@chair.pose, @town) and @minutes <= night_minutes {
-    return :home
+  // **A late walk.** Only getting home ends it.
+  claim (result is :home_late) == (is_home and @has_kept_walking)
+  claim if @has_kept_walking { result is not :late }
+
+  if @has_seen_sea and is_under_table(@chair.pose, @town) {
+    if @has_kept_walking { return :home_late }
+    if @minutes <= night_minutes { return :home }
   }
 
-  if @minutes >= night_minutes { return :late }
+  if @minutes >= night_minutes and not @has_kept_walking { return :late }
   if @has_seen_sea { :homeward } else { :outward }
 }
 
+// Whether the night is at one of its endings.
 pub fn Night.is_over(self) -> Bool {
-  claim result == (@phase() is :home or @minutes >= 480)
+  claim result == ((@phase() is :home | :home_late) or (@minutes >= 480 and not @has_kept_walking))
 
-  @phase() is :home | :late
+  @phase() is :home | :late | :home_late
+}
+
+// Lets play go on after opening time.
+pub fn Night.keep_walking(edit self) {
+  require @phase() is :late
+
+  // **Keeping on.**
+  claim keeps_walking(old self, self)
+
+  @has_kept_walking = true
+}
+
+// Whether `after` is `before` in every way, but with no deadline.
+pub spec fn keeps_walking(before: Night, after: Night) -> Bool {
+  after == Night { ..before, has_kept_walking: true }
 }
 
 pub fn is_under_table(pose: Pose, town: Town) -> Bool {
@@ -109,6 +133,7 @@ pub fn Night.play(edit self, move: Move) -> Outcome {
 
   claim keeps_past(old self, move, result, self)
   claim @minutes >= old @minutes and @town == old @town
+  claim @has_kept_walking == old @has_kept_walking
   claim if result is :refused(_) { self == old self }
   claim @has_seen_sea
     == (old @has_seen_sea
@@ -154,7 +179,7 @@ fn Night.is_at_landmark(self, passed: Size) -> Bool {
   match landmarks.after(@town, passed) {
     some(:street(street)) => @town.is_in_street(@chair.pose.seat.x, street)
     some(:sea) => @has_seen_sea
-    some(:home) => @phase() is :home
+    some(:home) => @phase() is :home | :home_late
     none => false
   }
 }
@@ -199,6 +224,7 @@ pub fn Night.take_back(edit self) -> Bool {
   claim if result { is_step_back(old self, self) } else { self == old self }
   claim if result { has_free_leg(@chair.pose, @town) }
   claim @minutes == old @minutes and @falls == old @falls and @town == old @town
+  claim @has_kept_walking == old @has_kept_walking
   claim old @has_seen_sea or not @has_seen_sea
 
   stance = @past.pop() else return false

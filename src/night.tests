@@ -45,6 +45,31 @@ test "a chair that never leaves the table hasn't won" {
   expect Night { ..by_the_sea(), minutes: 480 }.phase() == :late
 }
 
+test "a chair that keeps walking is home late, even if the clock still says opening time" {
+  var night = Night { ..by_the_sea(), minutes: 479 }
+  night.play_all(over_the_surf + [:place])
+  night.keep_walking()
+  expect night.phase() == :homeward
+  night.play_all([:shift(:east)])
+  expect night.phase() == :home_late and night.is_over() and night.stamps == [480, 480]
+}
+
+test "a late walk has no deadline, and still has to reach the sea" {
+  start = each(480, 494, 960, 1440, 1920, 1_000_000)
+  var night = Night { ..by_the_sea(), minutes: start }
+  night.keep_walking()
+  expect night.phase() == :outward
+  night.play_all(over_the_surf + [:place, :shift(:east)])
+  expect night.phase() == :home_late and night.minutes == start + 1
+}
+
+test "taking back a step from before opening time doesn't bring the deadline back" {
+  var night = Night { ..by_the_sea(), minutes: 479 }
+  night.play_all(over_the_surf + [:place])
+  night.keep_walking()
+  expect night.take_back() and night.phase() == :outward and night.minutes == 480
+}
+
 test "a fall costs a quarter of an hour, and leaves the chair as it was" {
   var night = by_the_sea()
   expect night.play(:lift(:north_east)) is :tips(_)
