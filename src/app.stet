@@ -2,12 +2,12 @@
 import ./chair { Move, Outcome, Refusal }
 import ./gait
 import ./grid { Direction, Point }
-import ./night { Night, fall_minutes, is_step_back, keeps_past, minutes_for }
+import ./night { Night, fall_minutes, is_step_back, keeps_past, keeps_walking, minutes_for }
 import ./pose { Leg, Pose }
 import ./rulebook { is_next_cell, leads_to }
 import ./town { Town }
 
-pub type Command = leg(Leg) | arrow(Direction) | lean | hook | take_back | get_up
+pub type Command = leg(Leg) | arrow(Direction) | lean | hook | take_back | get_up | keep_walking
 
 // What came of the last command, if it's worth saying.
 pub type Notice = refused(Refusal) | fell(Pose) | reached_the_sea | took_back | nothing_to_take_back
@@ -90,9 +90,22 @@ pub fn App.move_for(self, leg: Leg) -> Move {
   if @night.chair.pose.lifted == some(leg) { :place } else { :lift(leg) }
 }
 
+fn App.ignores(self, command: Command) -> Bool {
+  if command is :keep_walking { return @night.phase() is not :late }
+
+  // A fallen chair can only get up, so that keys typed ahead can't tip it again.
+  @night.is_over() or (@has_fallen() and command != :get_up)
+}
+
 pub fn App.obey(edit self, command: Command) {
+  spec is_ignored = if command is :keep_walking {
+    (old @night).phase() is not :late
+  } else {
+    (old @night).is_over() or (old @notice is some(:fell(_)) and command != :get_up)
+  }
+
   // **No surprises.** A command makes its own move, which turns out as it was forecast.
-  claim if (old @night).is_over() or (old @notice is some(:fell(_)) and command != :get_up) {
+  claim if is_ignored {
     self == old self
   } else {
     match command {
@@ -108,14 +121,16 @@ pub fn App.obey(edit self, command: Command) {
       :hook => comes_true(old self, :hook, (old @night).forecast(:hook), self)
       :take_back => goes_back(old self, self)
       :get_up => @night == old @night and @notice is none
+      :keep_walking => keeps_walking(old @night, @night) and @notice == old @notice
     }
   }
 
-  // A fallen chair ignores other commands, so that keys typed ahead can't tip it again.
-  if @night.is_over() or (@has_fallen() and command != :get_up) { return }
+  if @ignores(command) { return }
 
   @commands.push(command)
-  @notice = none
+
+  // If a fall struck the hour, the chair is still fallen as it keeps walking.
+  if command != :keep_walking { @notice = none }
   match command {
     :leg(leg) => @press_leg(leg)
     :arrow(direction) => @play(@arrow_move(direction))
@@ -123,6 +138,7 @@ pub fn App.obey(edit self, command: Command) {
     :hook => @play(:hook)
     :take_back => @notice = if @night.take_back() { :took_back } else { :nothing_to_take_back }
     :get_up => {}
+    :keep_walking => @night.keep_walking()
   }
 
   if @night.chair.pose.lifted is none { @anchor = sum_of_feet(@night.chair.pose) }

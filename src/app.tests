@@ -1,6 +1,6 @@
 import ./night { time_after }
 import ./streets
-import ./walks { commands_for, walk }
+import ./walks { commands_for, oversleep, walk }
 
 fn after(commands: [Command]) -> App {
   var app = App.new(streets.seaside_town())
@@ -43,6 +43,17 @@ test "nothing moves after opening time" {
   }
 
   expect app.night.phase() == :late and app.night.falls == 32
+}
+
+test "a chair that keeps walking after a fall is still fallen" {
+  late = after(commands_for(oversleep))
+  expect after(commands_for(oversleep + "k>q")).shown_pose() == late.shown_pose()
+  expect after(commands_for(oversleep + "k >qq")).night.minutes == 481
+}
+
+test "only a night that's at opening time can keep walking" {
+  keys = each("", "e", ">q", "q", walk, oversleep + each("k", "k e", "k " + walk))
+  expect after(commands_for(keys + "k")) == after(commands_for(keys))
 }
 
 test "whatever is done, taking steps back leads to the stance that the night began in" (

@@ -1,6 +1,6 @@
 import ./night { time_after }
 import ./streets
-import ./walks { commands_for, walk }
+import ./walks { commands_for, oversleep, walk }
 
 fn Game.press(edit self, keys: Str) {
   for command in commands_for(keys) { @obey(command) }
@@ -40,6 +40,14 @@ test "giving up is a loss if any time had passed" {
   var game = after(keys)
   game.start_another()
   expect game.score() == (0, lost) and game.diary.best is none and not game.app.has_fallen()
+}
+
+test "a late walk stays one loss, whether it gets home or is given up" {
+  var game = after(oversleep + each("k", "k >qq", "k q ", "k " + walk))
+  expect game.app.night.has_kept_walking and game.score() == (0, 1)
+  expect game.diary.best is none and not game.is_new_best
+  game.play_another(oversleep)
+  expect game.score() == (0, 2) and game.app.night.phase() == :late
 }
 
 test "the best is the earliest win, then the one with fewer falls, then the older" {

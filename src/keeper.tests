@@ -1,7 +1,7 @@
 import file_details { chmod }
 import system { FakeDisk }
 import ./streets
-import ./walks { commands_for, walk }
+import ./walks { commands_for, oversleep, walk }
 
 with Fs, Disk, FileInfo, FileControl = FakeDisk.new()
 
@@ -105,6 +105,19 @@ test "a save that finds the disk full keeps the keys before it, and is made good
   }
 }
 
+test "however little of a late walk fits on the disk, its night isn't counted again" {
+  var run = Run.new()
+  expect run.press(oversleep)
+  Fs.free_bytes = each(0, 5, 50, 150, 315, 1_000_000)
+  is_saved = run.press("k")
+  game = run.kill()
+
+  var restored = Run.new().kill()
+  expect if is_saved { restored == game } else { not restored.app.differs_from_new() }
+  restored.start_another()
+  expect restored.diary.lost == 1
+}
+
 test "a folder that couldn't be made is used once it can be" {
   Fs.files["state"] = []
   var run = Run.new()
@@ -166,4 +179,12 @@ test "a power cut doesn't lose a night that has ended, or one that was closed" {
   restored = Run.new().kill()
   expect restored.diary == game.diary
     and restored.app.night.minutes == if is_closed { 1 } else { 0 }
+}
+
+test "a power cut doesn't take a late walk back to before opening time" {
+  var run = Run.new()
+  expect run.press(oversleep + "k")
+  game = run.kill()
+  Disk.restart(each(0..10))
+  expect Run.new().game == game
 }

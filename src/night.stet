@@ -85,6 +85,9 @@ pub fn Night.is_over(self) -> Bool {
   @phase() is :home | :late | :home_late
 }
 
+// Whether the night has been won or lost. A late walk was lost when the hour struck.
+pub fn Night.is_decided(self) -> Bool { @is_over() or @has_kept_walking }
+
 // Lets play go on after opening time.
 pub fn Night.keep_walking(edit self) {
   require @phase() is :late

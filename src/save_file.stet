@@ -18,6 +18,7 @@ data Page { won: Size, lost: Size, best: List<Command>?, tonight: List<Command> 
 Page is Bytes { is_saved = true }
 
 // An entry is a position in this list and a checksum, so a new command has to go last.
+// `keep_walking` is only ever saved in a page.
 const codes: List<Command> = [
   :leg(:north_west),
   :leg(:north_east),
@@ -62,6 +63,7 @@ fn game_from(town: Town, page: Page) -> Game? {
   best: App? = if page.best is some(commands) { try App.replay(town, commands) } else { none }
   diary = try Diary.of(page.won, page.lost, best)
   tonight = try App.replay(town, page.tonight)
+  if tonight.night.has_kept_walking and diary.lost == 0 { return none }
   if tonight.night.is_over() { none } else { Game.new(tonight, diary) }
 }
 
@@ -91,8 +93,14 @@ pub fn Written.add(edit self, game: Game) -> List<u8>? {
     return none
   }
 
+  // A lost night comes back into the file when the chair keeps walking. If that were done by
+  // entries and cut short, it would read as a night that's still to be decided, and be counted
+  // again.
+  unsaved = tonight[@tonight.size..]
+  if unsaved.has(:keep_walking) { return none }
+
   var entries = List<u8>()
-  for command in tonight[@tonight.size..] {
+  for command in unsaved {
     code = codes.find(command) else panic("a command has no code")
     entries.append(entry(edit @checksum, u8(code)))
     @tonight.push(command)

@@ -1,5 +1,5 @@
 import ./streets
-import ./walks { commands_for, walk }
+import ./walks { commands_for, oversleep, walk }
 
 fn after(keys: Str) -> Game {
   var game = Game.new(App.new(streets.seaside_town()))
@@ -40,7 +40,7 @@ fn Kept.expect_to_read_back(self) {
   expect restored.app == if @game.app.night.is_over() { after("").app } else { @game.app }
 }
 
-type Step = obey(Command) | fall_often | start_another | save
+type Step = obey(Command) | fall_often | walk_late | start_another | save
 
 test "a file reads back as the game that was saved, however seldom it's brought up to date" (
   steps: List<Step>,
@@ -50,6 +50,7 @@ test "a file reads back as the game that was saved, however seldom it's brought 
     match step {
       :obey(command) => kept.game.obey(command)
       :fall_often => for command in commands_for("q ".repeat(16)) { kept.game.obey(command) }
+      :walk_late => for command in commands_for(oversleep + "k") { kept.game.obey(command) }
       :start_another => kept.game.start_another()
       :save => {
         kept.catch_up()
@@ -77,6 +78,18 @@ test "each command is saved by adding one entry" {
   expect kept.file.starts_with(before)
     and kept.file.size == before.size + (kept.game.app.commands.size - 3) * entry_size
   kept.expect_to_read_back()
+}
+
+test "a late walk reads back after each key, and its keys after the first are entries" {
+  var kept = Kept.new(after(""))
+  kept.press(oversleep + "k")
+  before = copy kept.file
+  for key in " >qqz".chars {
+    kept.expect_to_read_back()
+    kept.press("{key}")
+  }
+
+  expect kept.file.starts_with(before) and kept.file.size == before.size + 5 * entry_size
 }
 
 test "a change to any bit is damage" {
@@ -117,6 +130,9 @@ test "a night or a diary that the rules couldn't have produced is refused" {
     (0, none, lost_night + " "),  // The night goes on after opening time.
     (0, none, lost_night),        // It ended, and wasn't counted.
     (0, none, walk),
+    (0, none, lost_night + "k"),  // It went on, and wasn't counted.
+    (0, none, ">k"),
+    (1, lost_night + "k " + walk, ""),
     (1, none, ""),  // There's a win, and no best night.
     (0, walk, ""),
     (1, walk[..walk.size - 1], ""),  // The best night wasn't won.

@@ -14,6 +14,9 @@ pub const walk = """
   sv<<saavqvqv<<w<w<
   """.replace("\n", "")
 
+// Falls at the table, the last of which ends at 07:00.
+pub const oversleep = "q ".repeat(31) + "q"
+
 // Returns what a terminal sends for these keys.
 pub fn with_arrows(keys: Str) -> Text {
   keys.replace("^", "\x1b[A").replace("v", "\x1b[B").replace(">", "\x1b[C").replace("<", "\x1b[D")
@@ -34,5 +37,6 @@ table command_for(key: Char) -> Command {
   'r'  => :hook
   'z'  => :take_back
   ' '  => :get_up
+  'k'  => :keep_walking
   else => panic("a walk has a strange key")
 }
