@@ -105,15 +105,26 @@ fn diary_row(name: Str, target: Str, stamp: Str) -> Text {
   "{name.pad_end(20)}{target.pad_end(9)}{stamp}"
 }
 
-pub type AfterEnding = another_night | diary
+pub type AfterEnding = another_night | diary | keep_walking
 
 pub fn ending(game: Game) -> AfterEnding? {
   var choice: AfterEnding? = none
   outing = game.app.night
-  title = if outing.phase() is :home { "Home" } else { "Opening time" }
+  title = match outing.phase() {
+    :home => "Home"
+    :home_late => "Home late"
+    :late => "Opening time"
+    :outward | :homeward => panic("the night isn't over")
+  }
+
   ui.dialog("ending", title, width: :fixed(60), gap: 1, () => {
     ui.text(epilogue(outing))
     if game.is_new_best { ui.text("That's your best night yet.") }
+    if outing.phase() is :late {
+      prompt("K keeps walking.")
+      if is_letter_pressed('k') { choice = :keep_walking }
+    }
+
     prompt("N starts another night. Esc quits. D opens the diary.")
     if is_letter_pressed('n') { choice = :another_night }
     if is_letter_pressed('d') { choice = :diary }
@@ -133,6 +144,9 @@ fn epilogue(outing: Night) -> Text {
   if outing.phase() is :home {
     spare = (night_minutes - outing.minutes).with_noun("minute", "minutes")
     "Back under the table at {time_after(outing.minutes)}, with {spare} to spare. The waiter will wonder about the sand. {cat}"
+  } else if outing.phase() is :home_late {
+    overdue = (outing.minutes - night_minutes).with_noun("minute", "minutes")
+    "Back under the table at {time_after(outing.minutes)}, {overdue} after opening. The waiter has noticed. {cat}"
   } else if outing.has_seen_sea {
     "The shutters go up, and the cafe is one chair short. Still, it has seen the sea. {cat}"
   } else {

@@ -71,6 +71,7 @@ pub fn show(edit state: State, is_saved: Bool) {
       none if state.game.app.night.is_over() => match dialogs.ending(state.game) {
         some(:another_night) => state.game.start_another()
         some(:diary) => state.dialog = :diary
+        some(:keep_walking) => state.game.obey(:keep_walking)
         none => {}
       }
       none => {
@@ -129,7 +130,7 @@ fn header(game: Game, is_saved: Bool) {
     if not is_saved {
       ui.label("not saved", style: style_for(:worried))
     } else if not outing.is_over() {
-      (pace, tone) = words.pace(game.diary.lateness(outing))
+      (pace, tone) = words.pace(outing, game.diary)
       ui.label(pace, style: style_for(tone))
     }
 

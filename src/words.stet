@@ -1,8 +1,9 @@
 // What the game says under the map.
 import ./app { App, Notice }
 import ./chair { Chair, Refusal }
+import ./diary { Diary }
 import ./gait
-import ./night { fall_minutes }
+import ./night { Night, fall_minutes }
 import ./pose { Leg }
 import ./scene { key_of }
 import ./town { Town }
@@ -82,7 +83,10 @@ pub fn brace_status(app: App) -> Str {
   }
 }
 
-pub fn pace(lateness: Int) -> (Text, Tone) {
+pub fn pace(tonight: Night, diary: Diary) -> (Text, Tone) {
+  if tonight.has_kept_walking { return ("late", :worried) }
+
+  lateness = diary.lateness(tonight)
   if lateness > 0 { return ("{lateness} min behind", :worried) }
   (if lateness < 0 { "{-lateness} min ahead" } else { "on pace" }, :calm)
 }
