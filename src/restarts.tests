@@ -2,7 +2,7 @@
 import extra/tui
 import server/scenarios { HostProcess, becomes_true, start_command }
 import ./main
-import ./walks { walk, with_arrows }
+import ./walks { oversleep, walk, with_arrows }
 
 fn on_a_machine(scene: fn()) {
   scenarios.run(main.main, autostart: false, settings: ["HOME=/home/ann"], scene: scene)
@@ -119,6 +119,30 @@ test "a night that's lost or given up is counted once, though the game is killed
     expect press(second, " >\x1bgd").contains("Won 0, lost 2")
     kill(second)
     expect press(start_with_help(), "d").contains("Won 0, lost 2")
+  })
+}
+
+test "a late walk carries on after it's stopped, and stays one loss however it ends"
+    with scenarios {
+  set_time_limit(300s)
+  on_a_machine(() => {
+    first = start_with_help()
+    fallen = press(first, oversleep + "k")
+    kill(first)
+
+    second = start_with_carry_on("The Cafe Terrace, 07:00, on the way to the sea.")
+    expect press(second, "k").contains("Carry on?") and press(second, " ") == fallen
+    at_the_sea = press(second, " " + walk[..360])
+    quit(second)
+
+    third = start_with_carry_on("The Beach, 08:42, on the way home.")
+    expect press(third, " ") == at_the_sea
+    (keys, answer) = each((walk[360..], "200 minutes after"), ("\x1bg", "on pace  23:00"))
+    expect press(third, keys).contains(answer)
+    kill(third)
+
+    page = press(start_with_help(), "d")
+    expect page.contains("Won 0, lost 1") and page.contains("No best night yet")
   })
 }
 

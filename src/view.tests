@@ -844,6 +844,7 @@ test "the clock of a late walk runs on round midnight" {
   expect player.header_after(" " + "q ".repeat(63)) == "The Cafe Terrace late 23:00"
   expect player.header_after("q ".repeat(32)) == "The Cafe Terrace late 07:00"
   expect read_ending(player.press("")) == ""
+  expect player.press(with_arrows(walk)).contains("at 10:20, 1,640 minutes after")
 }
 
 test "K does nothing in play, or in any other box" {

@@ -114,6 +114,46 @@ fn carry_on_after_the_kill() {
   terminal.add("d".bytes)
   wait_for(terminal, edit screen, "Won 2, lost 1")
   wait_for(terminal, edit screen, "Best: 02:20, 0 falls")
+  if not exec.stop(child, :kill, 1s) is :killed(9) { panic("it wasn't killed") }
+}
+
+// Falls until 07:00 and keeps walking. It steps on the spot for longer than a night lasts, and
+// takes all of that back.
+fn kill_a_long_late_walk() {
+  child = start_game()
+  terminal = Exec.stream(child, :input) else panic("it has no terminal")
+  var screen = tui.Pane.new(80, 24, 0)
+  wait_for(terminal, edit screen, "Carry on?")
+  terminal.add("  {"q ".repeat(30)}".bytes)
+  wait_for(terminal, edit screen, "K keeps walking.")
+  terminal.add(with_arrows("k >").bytes)
+
+  // A burst of keys is only drawn at its end, so these go an hour's steps at a time.
+  for hour in 1..=9 {
+    terminal.add("qq".repeat(60).bytes)
+    wait_for(terminal, edit screen, "late  {(7 + hour).zero_pad(2)}:00")
+  }
+
+  for minute in 1..=9 {
+    terminal.add("{"z".repeat(60)}qqz".bytes)
+    wait_for(terminal, edit screen, "late  16:{minute.zero_pad(2)}")
+  }
+
+  terminal.add(with_arrows("<r").bytes)
+  wait_for(terminal, edit screen, "There's no railing within reach.")
+  if not exec.stop(child, :kill, 1s) is :killed(9) { panic("it wasn't killed") }
+}
+
+fn get_home_late() {
+  child = start_game()
+  terminal = Exec.stream(child, :input) else panic("it has no terminal")
+  var screen = tui.Pane.new(80, 24, 0)
+  wait_for(terminal, edit screen, "The Cafe Terrace, 16:09, on the way to the sea.")
+  terminal.add(" ".bytes)
+  take_the_walk(terminal)
+  wait_for(terminal, edit screen, "Back under the table at 19:29, 749 minutes after")
+  terminal.add("d".bytes)
+  wait_for(terminal, edit screen, "Won 2, lost 2")
   _ = take child
 }
 
@@ -121,4 +161,6 @@ fn main() {
   play_three_nights()
   kill_a_long_night()
   carry_on_after_the_kill()
+  kill_a_long_late_walk()
+  get_home_late()
 }
