@@ -2,7 +2,9 @@
 import ./chair { Move, Outcome, Refusal }
 import ./gait
 import ./grid { Direction, Point }
-import ./night { Night, fall_minutes, is_step_back, keeps_past, keeps_walking, minutes_for }
+import ./night {
+  Night, fall_minutes, is_late_twin, is_step_back, keeps_past, keeps_walking, minutes_for,
+}
 import ./pose { Leg, Pose }
 import ./rulebook { is_next_cell, leads_to }
 import ./town { Town }
@@ -171,6 +173,19 @@ spec fn goes_back(before: App, after: App) -> Bool {
       and after.notice == some(:took_back)
   } else {
     after.night == before.night and after.notice == some(:nothing_to_take_back)
+  }
+}
+
+// **A late walk.** A command has the same result, and takes the same time, as before 07:00.
+pub proof fn lateness_changes_no_move(on_time: App, late: App, command: Command) {
+  require is_late_twin(on_time.night, late.night) and on_time.notice == late.notice
+
+  claim if after_obeying(on_time, command) is some(a) and after_obeying(late, command) is some(b) {
+    b.night.chair == a.night.chair
+      and b.night.has_seen_sea == a.night.has_seen_sea
+      and b.night.falls == a.night.falls
+      and b.notice == a.notice
+      and b.night.minutes - late.night.minutes == a.night.minutes - on_time.night.minutes
   }
 }
 

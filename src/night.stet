@@ -103,6 +103,12 @@ pub spec fn keeps_walking(before: Night, after: Night) -> Bool {
   after == Night { ..before, has_kept_walking: true }
 }
 
+// Whether two nights differ only in that `late` is further on, and has kept walking.
+pub spec fn is_late_twin(on_time: Night, late: Night) -> Bool {
+  on_time.minutes < 480
+    and late == Night { ..on_time, minutes: late.minutes, has_kept_walking: true }
+}
+
 pub fn is_under_table(pose: Pose, town: Town) -> Bool {
   pose.lifted is none and town.ground(pose.seat) is :under_table
 }
