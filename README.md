@@ -20,6 +20,7 @@ It needs a terminal of at least 80 by 24, and looks best in 256 colors.
 | `D` | Opens the diary |
 | `?`, Esc | Help, stop for now |
 | `G` | Gives up the night, in Esc's box or in "Carry on?" |
+| `K` | Keeps walking, in the "Opening time" box |
 
 The weight `◆` has to stay on the green patch between the supports. Each leg has a card that says
 whether it `holds` or `TIPS`, and where the cat will slide, from `o` to `@`. If it tips, the card
@@ -34,6 +35,9 @@ night's 480. NOTES.md has the finer rules.
 
 The header says whether you're ahead of or behind the targets at twelve landmarks. The diary lists
 them, with the nights won and lost. Once you've won, the targets are your best night's times.
+
+If the shutters go up first, the night is lost, but `K` lets you finish the walk and learn how late you
+were. There's no second deadline, and the header says `late`. The diary still counts one loss.
 
 ## Saving
 Every key is saved before its result is drawn, so you can stop at any time, and the next game offers to
@@ -61,8 +65,8 @@ using the folder, or its file is unreadable, damaged or impossible, the game say
   which the chair wouldn't stand.
 - **The forecast.** Each command makes its own move, and that move does what its forecast says. If a
   lifted foot swings by itself, nothing else moves, and placing it there can't tip the chair. A
-  refused move changes nothing but the message. A fallen chair can only get up, and nothing moves once
-  the night is over.
+  refused move changes nothing but the message. A fallen chair can only get up, and nothing moves at an
+  ending.
 - **Footholds.** The footholds that are found for a lifted foot are exactly the cells where it can be
   placed with the chair still standing. The game rightly tells whether it has none, only the one under
   it, or one elsewhere. Putting that into words is only tested.
@@ -75,15 +79,21 @@ using the folder, or its file is unreadable, damaged or impossible, the game say
   exactly when it has been reached, the seat is under the table with all four feet down, and the clock
   hasn't passed the hour. The seat has to be back before 07:00, since the night ends on the move that
   strikes it, even if one more shift would have got the chair home.
+- **Keeping on.** K works only on a night that has just been lost to the clock. It lifts the deadline,
+  and changes nothing else: not the chair, the cat, the clock, the steps to take back or a fall.
+- **A late walk.** After K, each command leaves the chair and the cat as it would have before 07:00, and
+  takes the same time. The walk ends just when the sea has been reached and the chair is under the table
+  with all four feet down, and that's never a win.
 - **Landmarks.** A move stamps each landmark that it reaches in its turn with the clock after that
   move, and changes no other stamp. Taking back restores the stamps. Which places the landmarks are,
   and telling that the chair is at one, are only tested.
-- **The diary.** A night is counted once, as a win or a loss, by the command that ends it. Giving up is
-  a loss just if time had passed. The best is a night that commands can win from the start, and is
-  replaced only by an earlier win, or one as early with fewer falls.
+- **The diary.** A night is counted once, as a win or a loss, by the command that first ends it, so
+  nothing in a late walk changes the diary. Giving up any other night is a loss just if time had passed.
+  The best is a night that commands can win from the start, and is replaced only by an earlier win, or
+  one as early with fewer falls.
 - **Carrying on.** What's taken from a game to be saved gives back exactly its diary and its unfinished
-  night. Whatever is read, the night is one that commands lead to from the start, so all of the above
-  holds for it. Getting it to the disk and back is only tested.
+  night or late walk. Whatever is read, the night is one that commands lead to from the start, so all of
+  the above holds for it. Getting it to the disk and back is only tested.
 
 The proofs start at a command, such as "this leg", and stop at the game's state. They hold for any
 town, so they say nothing about this one's layout, the keyboard or the screen.
@@ -105,9 +115,10 @@ town, so they say nothing about this one's layout, the keyboard or the screen.
 - That a file reads back as it was written, and that a change to any one bit is refused.
 - That what the screen showed as saved outlasts a kill or a failing disk, so that no night is counted
   twice or lost across a restart. These are simulated, and a script kills the built program too.
-- That the diary, and a night that was quit, outlast a simulated power cut.
+- That the diary, a night that was quit, and K itself outlast a simulated power cut.
+- That a full disk at K can't bring a lost night back to be counted again.
 - That only one game uses a folder, and that a refused folder is left as it is.
-- The pace, its targets, and when "Carry on?" is offered.
+- The pace, its targets, "late" in the header, and when "Carry on?" and K are offered.
 - Reading the street plans, the endings, and all other drawing.
 
 Arithmetic and indexes that the compiler doesn't prove safe are checked at run time, and the proofs
