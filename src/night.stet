@@ -86,7 +86,11 @@ pub fn Night.is_over(self) -> Bool {
 }
 
 // Whether the night has been won or lost. A late walk was lost when the hour struck.
-pub fn Night.is_decided(self) -> Bool { @is_over() or @has_kept_walking }
+pub fn Night.is_decided(self) -> Bool {
+  claim result == (@phase() is :home or @minutes >= 480)
+
+  @is_over() or @has_kept_walking
+}
 
 // Lets play go on after opening time.
 pub fn Night.keep_walking(edit self) {
