@@ -41,8 +41,9 @@ were. There's no second deadline, and the header says `late`. The diary still co
 
 ## Saving
 Every key is saved before its result is drawn, so you can stop at any time, and the next game offers to
-carry on. The night and the diary are in the file `save`, in the folder `chair` under
-`$XDG_STATE_HOME`, or else under `~/.local/state`. `--save FOLDER` uses another.
+carry on. At the "Opening time" box, press `K` before you stop, or the next game starts a new night.
+The night and the diary are in the file `save`, in the folder `chair` under `$XDG_STATE_HOME`, or else
+under `~/.local/state`. `--save FOLDER` uses another.
 
 If a save fails, play goes on, and the header says `not saved` until one succeeds. If another game is
 using the folder, or its file is unreadable, damaged or impossible, the game says which and exits with
@@ -60,9 +61,9 @@ using the folder, or its file is unreadable, damaged or impossible, the game say
   town holds it up.
 - **The cat.** It stays on the seat. When a leg is lifted or placed it slides one cell toward each
   lower side, as far as the rim, and never uphill. No other move makes it slide.
-- **Moves.** A lift, an aim, a step, a shift, a lean or a hook changes its own part of the pose, and
-  nothing else. One that the rules allow is accepted, unless it's a shift or a change of brace after
-  which the chair wouldn't stand.
+- **Moves.** A lift, an aim, a step, a shift, a lean or a hook changes only its own part of the pose,
+  except that the cat slides as above, and a shift lets go of a wall or railing that it leaves behind.
+  A move that the rules allow is accepted, unless it's a shift, a lean or a hook that would tip the chair.
 - **The forecast.** Each command makes its own move, and that move does what its forecast says. If a
   lifted foot swings by itself, nothing else moves, and placing it there can't tip the chair. A
   refused move changes nothing but the message. A fallen chair can only get up, and nothing moves at an
@@ -70,15 +71,14 @@ using the folder, or its file is unreadable, damaged or impossible, the game say
 - **Footholds.** The footholds that are found for a lifted foot are exactly the cells where it can be
   placed with the chair still standing. The game rightly tells whether it has none, only the one under
   it, or one elsewhere. Putting that into words is only tested.
-- **Taking back.** It gives exactly the stance before the last lift that hasn't been taken back, and
-  from there some leg can be lifted without a fall. A lifted leg can be put back at any time in the
-  night.
-- **The clock.** Placing a foot or changing a brace takes a minute, a fall takes 15, and nothing else
-  moves the clock during a night.
+- **Taking back.** Z gives exactly the stance before the last lift that hasn't been taken back, and
+  from there some leg can be lifted without a fall. A lifted leg can always be put back during play.
+- **The clock.** Placing a foot takes a minute, and so does leaning, hooking or letting go by E or R.
+  A fall takes 15, and nothing else moves the clock during a night.
 - **Opening time.** The sea only counts as reached once a foot has stood in the surf. The night is won
-  exactly when it has been reached, the seat is under the table with all four feet down, and the clock
-  hasn't passed the hour. The seat has to be back before 07:00, since the night ends on the move that
-  strikes it, even if one more shift would have got the chair home.
+  exactly when the chair has reached it and is under the table with all four feet down, by 07:00 and
+  without K. Otherwise the move that strikes 07:00 ends the night, even if one more shift would have got
+  the chair home. That this makes 06:59 the latest win is only tested.
 - **Keeping on.** K works only on a night that has just been lost to the clock. It lifts the deadline,
   and changes nothing else: not the chair, the cat, the clock, the steps to take back or a fall.
 - **A late walk.** After K, each command leaves the chair and the cat as it would have before 07:00, and
@@ -87,16 +87,19 @@ using the folder, or its file is unreadable, damaged or impossible, the game say
 - **Landmarks.** A move stamps each landmark that it reaches in its turn with the clock after that
   move, and changes no other stamp. Taking back restores the stamps. Which places the landmarks are,
   and telling that the chair is at one, are only tested.
-- **The diary.** A night is counted once, as a win or a loss, by the command that first ends it, so
-  nothing in a late walk changes the diary. Giving up any other night is a loss just if time had passed.
-  The best is a night that commands can win from the start, and is replaced only by an earlier win, or
-  one as early with fewer falls.
-- **Carrying on.** What's taken from a game to be saved gives back exactly its diary and its unfinished
-  night or late walk. Whatever is read, the night is one that commands lead to from the start, so all of
-  the above holds for it. Getting it to the disk and back is only tested.
+- **The diary.** A night is counted once, as a win or a loss, when it first ends, so nothing in a late
+  walk changes the diary. Giving up before then is a loss if any time had passed, and otherwise isn't
+  counted. The best is a night that can really be won from the start, and is replaced only by an earlier
+  win, or one as early with fewer falls.
+- **Carrying on.** What the game sets aside to save gives back exactly its diary, and its unfinished
+  night or late walk. A night at the "Opening time" box counts as finished until K is pressed. Whatever
+  the file holds, the game only starts from a night that could have been played, so all of the above
+  holds for it. Writing the file and reading it back are only tested.
 
-The proofs start at a command, such as "this leg", and stop at the game's state. They hold for any
-town, so they say nothing about this one's layout, the keyboard or the screen.
+The proofs start at a command, such as "this leg", and stop at the game's state. That a key gives its
+command, and that the game passes it on to tonight's chair, are only tested. So is all that the screen
+shows, including whether the walk is saved. The proofs hold for any town, so they say nothing about this
+one's layout.
 
 ## What's only tested
 - That each key gives the right command, and that no other byte gives one.
