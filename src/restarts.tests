@@ -259,3 +259,47 @@ test "whenever a game is killed or its disk fails, what it showed as saved is ke
     )
   })
 }
+
+const usual_file = "/home/ann/.local/state/chair/save"
+
+fn saved_bytes() -> List<u8> {
+  scenarios.read_file_bytes(usual_file) else panic("there's no save")
+}
+
+// Wins a night and quits. Returns what that saved.
+fn make_backup() -> List<u8> {
+  run = start_with_help()
+  _ = press(run, walk + "n")
+  quit(run)
+  saved_bytes()
+}
+
+test "a backup of the same size that's put back during play outlasts a kill" with scenarios {
+  set_time_limit(300s)
+  on_a_machine(() => {
+    backup = make_backup()
+    run = start_with_help()
+    for keys in ["q", "\x1b", "g"] { _ = press(run, keys) }
+    expect saved_bytes().size == backup.size and saved_bytes() != backup
+
+    scenarios.write_file(usual_file, backup)
+    screen = press(run, ">")
+    _ = press(run, "qq")
+    kill(run)
+    expect saved_bytes() == backup and screen.contains("not saved")
+    expect press(start_with_help(), "d").contains("Won 1, lost 0")
+  })
+}
+
+test "a backup of another size outlasts quitting" with scenarios {
+  set_time_limit(300s)
+  on_a_machine(() => {
+    backup = make_backup()
+    scenarios.remove_file(usual_file)
+    run = start_with_help()
+    _ = press(run, ">qq")
+    scenarios.write_file(usual_file, backup)
+    quit(run)
+    expect saved_bytes() == backup
+  })
+}
