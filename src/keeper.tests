@@ -1,5 +1,6 @@
 import file_details { chmod }
 import system { FakeDisk }
+import ./app { Command }
 import ./streets
 import ./walks { commands_for, oversleep, walk }
 
@@ -187,4 +188,93 @@ test "a power cut doesn't take a late walk back to before opening time" {
   game = run.kill()
   Disk.restart(each(0..10))
   expect Run.new().game == game
+}
+
+const save_path: Path = "state/chair/save"
+
+fn saved_bytes() -> List<u8>? { Fs.files.get("state/chair/save") }
+
+type Placing = copying | renaming | replacing_the_folder
+
+fn put_in_place(file: [u8], how: Placing) {
+  if how is :replacing_the_folder { io.remove_tree("state/chair") }
+  io.make_folders("state/chair")
+  if how is :renaming { return io.save(save_path, file) }
+
+  target = io.open_to_write(save_path)
+  target.resize(0)
+  target.add(file)
+}
+
+// The numbers choose among the saves so far, and among the latest one's bytes.
+type Stranger = backup(u8) | lookalike(u8) | cut_short(u8) | lengthened(u8)
+
+fn Stranger.bytes(self, saves: [List<u8>]) -> List<u8> {
+  var file = copy saves[saves.size - 1]
+  match self {
+    :backup(which) => file = saves[which % saves.size]
+    :lookalike(at) => file[at % file.size] ^= 1
+    :cut_short(size) => file.truncate(size % file.size)
+    :lengthened(byte) => file.push(byte)
+  }
+
+  file
+}
+
+type Few = Int where 0 <= it < 12
+type Fault = room_for(Few) | error_after(Few)
+
+type Happening =
+  | key(Command, Fault?)
+  | giving_up(Fault?)
+  | put(Stranger, Placing)
+  | file_removed
+  | folder_removed
+
+// Returns whether the game is saved. The disk works again afterwards.
+fn Run.keep_despite(edit self, fault: Fault?) -> Bool {
+  if fault is some(:room_for(size)) { Fs.free_bytes = size }
+  if fault is some(:error_after(changes)) { Fs.failing_changes = [changes] }
+  is_saved = @keeper.keep(@game)
+  (Fs.free_bytes, Fs.failing_changes) = (1_000_000, [])
+  is_saved
+}
+
+test "whatever is done to the save during play, the game only ever writes over its own" (
+  happenings: List<Happening>,
+) {
+  var run = Run.new()
+  expect run.press(">q")
+
+  // The last of these is what the game last left in the file.
+  var saves: List<List<u8>> = [io.read(save_path)], stranger: List<u8>? = none
+  for happening in happenings {
+    match happening {
+      :key(command, _) => run.game.obey(command)
+      :giving_up(_) => run.game.start_another()
+      :put(which, how) => {
+        file = which.bytes(saves)
+        put_in_place(file, how)
+        stranger = if saves.last() == some(file) { none } else { file }
+      }
+      :file_removed => io.remove(save_path)
+      :folder_removed => io.remove_tree("state/chair")
+    }
+
+    if saved_bytes() is none { stranger = none }
+    :key(_, fault) | :giving_up(fault) = happening else continue
+    _ = run.keep_despite(fault)
+    if stranger is not none {
+      expect saved_bytes() == stranger
+    } else if saved_bytes() is some(file) {
+      saves.push(file)
+    }
+  }
+
+  game = run.quit()
+  if stranger is none {
+    expect Run.new().game.diary == game.diary
+  } else {
+    expect saved_bytes() == stranger
+  }
 }
