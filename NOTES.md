@@ -26,6 +26,8 @@ None.
 12. **Keeping on.** K doesn't move the chair, the cat or the clock.
 13. **A late walk.** After K, every move has the same result, and takes the same time, as it would have
     before 07:00.
+14. **The file wins.** The game never writes over a save that something else has put there, not even on
+    quitting. README.md gives the one limit.
 
 ## Other rules
 - Each leg has its own key, which lifts it and then places it. The arrows shift the seat, or aim the
@@ -89,5 +91,7 @@ None.
   a file that's refused as damaged. A file that has lost its last keys reads as an earlier moment.
 - A folder behind one that can't be entered counts as one that can't be made, and so does having no
   `--save`, `$XDG_STATE_HOME` or `$HOME`.
-- If the folder couldn't be made, or is removed during play, the game saves there once it can, unless
-  another game has saved there first. Then it stays "not saved", and leaves that game's diary alone.
+- If the folder couldn't be made, or is removed or replaced during play, the game saves there once it can,
+  unless another game is using it or something else's save is there.
+- A save is something else's if its bytes differ from what this game last read or wrote there. So an
+  exact copy counts as the game's own, and so does what's left by a write of its own that failed.

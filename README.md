@@ -49,6 +49,11 @@ If a save fails, play goes on, and the header says `not saved` until one succeed
 using the folder, or its file is unreadable, damaged or impossible, the game says which and exits with
 1. Move the file away to start afresh. A power cut during play may lose the latest keys (see NOTES.md).
 
+If something else changes the save during play, as when you put a backup back, the file wins. The game
+plays on as `not saved` and never writes over it, until you move it away. It compares the file just before
+each write, but can't notice a change in the instant between the two, which may be overwritten or damaged.
+So it's safest to quit before you restore a backup.
+
 ## What's proved
 - **Balance.** The chair stands exactly when the combined weight isn't beyond all of its supports in
   any direction. The supports are just the feet that are down, the wall that it leans on and the
@@ -120,6 +125,8 @@ one's layout.
   twice or lost across a restart. These are simulated, and a script kills the built program too.
 - That the diary, a night that was quit, and K itself outlast a simulated power cut.
 - That a full disk at K can't bring a lost night back to be counted again.
+- That a save that something else has put there is left as it is, and that the game's own failed writes
+  aren't taken for one. Random mixes of keys, disk faults and changes to the folder are tried.
 - That only one game uses a folder, and that a refused folder is left as it is.
 - The pace, its targets, "late" in the header, and when "Carry on?" and K are offered.
 - Reading the street plans, the endings, and all other drawing.

@@ -1,4 +1,5 @@
 // Keeps a game in a folder, and keeps other games out of that folder.
+import file_changes { Snapshot }
 import io
 import ./app { App }
 import ./game { Game }
@@ -23,6 +24,10 @@ pub type Keeper {
   hold: Hold? = none,
   // This is none until a save has succeeded, and again after one has failed.
   written: Written? = none,
+  // What this game last read or wrote in the file.
+  known: List<u8>? = none,
+  // What a write was to leave in the file, until it's known how far that got.
+  intended: List<u8>? = none,
 }
 
 // Takes the folder, and returns the game that's saved there, or a new one. It saves nothing.
@@ -46,7 +51,7 @@ pub fn Keeper.open(take path: Path, town: Town) -> (Keeper, Game) fails Trouble 
     }
   }
 
-  (Keeper { path, hold }, game)
+  (Keeper { path, hold, known: file }, game)
 }
 
 fn take_folder(path: Path) -> Hold {
@@ -80,11 +85,14 @@ fn Keeper.add(edit self, game: Game) -> Bool {
   end = written.size
   entries = written.add(game) else return false
   if not entries.is_empty() {
+    found = @own_file() else return false
     folder = @folder() else return false
     file = folder.open_to_write(file_name, create: false)
     if file.size() != end { return false }
+    @intended = found + entries
     file.write_at(end, entries)
     file.close()
+    @known = @intended.take()
   }
 
   @written = written
@@ -92,19 +100,50 @@ fn Keeper.add(edit self, game: Game) -> Bool {
 }
 
 fn Keeper.replace(edit self, game: Game) -> Bool {
-  if @folder() is none {
-    hold = take_folder(@path)
-
-    // This game hasn't read that file, and would wipe out its diary.
-    if hold.folder.exists(file_name) { return false }
-    @hold = hold
+  found = Snapshot { bytes: @own_file() }
+  (file, written) = save_file.write(game)
+  @intended = file
+  found.replace_if_unchanged("{@path}/{file_name}", file) catch _ {
+    // It may have taken effect all the same.
+    _ = @own_file()
+    return false
   }
 
-  folder = @folder() else return false
-  (file, written) = save_file.write(game)
-  folder.save(file_name, file)
-  @written = written
+  (@known, @written) = (@intended.take(), written)
   true
+}
+
+// Takes the folder if it isn't held, and returns the file, or none if there's none. Fails if
+// something else has put it there, and then leaves a new folder free for another game.
+fn Keeper.own_file(edit self) -> List<u8>? {
+  found = if @folder() is some(folder) {
+    @read_own(folder)
+  } else {
+    hold = take_folder(@path)
+    file = @read_own(hold.folder)
+    @hold = hold
+    file
+  }
+
+  if found is not none { (@known, @intended) = (found, none) }
+  found
+}
+
+// This goes by the bytes, since a backup can have the save's size, time and inode.
+fn Keeper.read_own(self, folder: io.Folder) -> List<u8>? {
+  longest = max(@known?.size else 0, @intended?.size else 0)
+  found = folder.read(file_name, longest) catch io.Error { reason: :missing, .. } { return none }
+  if @known == some(found) or @intended == some(found) { return found }
+
+  // Adding to the file may have stopped part of the way.
+  if @known is some(before)
+      and @intended is some(after)
+      and found.starts_with(before)
+      and after.starts_with(found) {
+    return found
+  }
+
+  fail folder.error(file_name, :changed)
 }
 
 // Returns the folder that's held, unless it has been moved or removed.

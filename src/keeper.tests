@@ -278,3 +278,19 @@ test "whatever is done to the save during play, the game only ever writes over i
     expect saved_bytes() == stranger
   }
 }
+
+test "a save that fails at any point, and can't be read back either, is made good later" {
+  var run = Run.new()
+  expect run.press(">q")
+  if each(true, false) { run.game.start_another() }
+  run.game.obey(:take_back)
+  calls = each(0..=60)
+  Fs.failing_calls = [calls] + List.filled(100, 0)
+  is_saved = run.keeper.keep(run.game)
+  if calls == 60 { expect is_saved }  // So no call was left out.
+
+  Fs.failing_calls = []
+  expect run.press(">")
+  game = run.kill()
+  expect Run.new().game == game
+}

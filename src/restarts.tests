@@ -16,10 +16,11 @@ fn screen_of(run: HostProcess) -> Text {
   pane.frame(0).text()
 }
 
-// Types the keys, and returns the screen once the game has had time to answer them.
+// Types the keys, and returns the screen once the game has had time to answer them. Each key reads
+// the save, which takes a few milliseconds on a simulated disk.
 fn press(run: HostProcess, keys: Str) -> Text {
   run.type_text(with_arrows(keys))
-  scenarios.wait(1s)
+  scenarios.wait(1s + 10ms * keys.size)
   screen_of(run)
 }
 
@@ -300,6 +301,20 @@ test "a backup of another size outlasts quitting" with scenarios {
     _ = press(run, ">qq")
     scenarios.write_file(usual_file, backup)
     quit(run)
+    expect saved_bytes() == backup
+  })
+}
+
+test "a save that's put there while the game waits for the disk is left as it is" with scenarios {
+  on_a_machine(() => {
+    run = start_with_help()
+    _ = press(run, ">qq")
+    backup = saved_bytes()
+    _ = press(run, "z\x1b")
+    scenarios.set_disk_fault(:slow(5s))
+    expect press(run, "g").contains("Stop for now?")
+    scenarios.write_file(usual_file, backup)
+    expect becomes_true(1m, () => screen_of(run).contains("not saved  23:00"))
     expect saved_bytes() == backup
   })
 }
