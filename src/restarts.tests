@@ -1,6 +1,7 @@
 // These tests run the real main several times on one simulated machine.
+import io
 import extra/tui
-import server/scenarios { HostProcess, becomes_true, start_command }
+import server/scenarios { HostProcess, becomes_true, main_host, start_command }
 import ./main
 import ./walks { oversleep, walk, with_arrows }
 
@@ -316,5 +317,85 @@ test "a save that's put there while the game waits for the disk is left as it is
     scenarios.write_file(usual_file, backup)
     expect becomes_true(1m, () => screen_of(run).contains("not saved  23:00"))
     expect saved_bytes() == backup
+  })
+}
+
+// Returns what a game printed after it put the terminal back.
+fn last_words(run: HostProcess) -> Text {
+  (_, after) = run.terminal_output().cut_text("\x1b[?1049l")
+  (after else panic("the terminal wasn't put back")).trim()
+}
+
+fn expect_unsaved_box(run: HostProcess) {
+  box = press(run, "\x1b")
+  expect box.contains("The walk isn't saved.") and box.lines()[0].contains("not saved")
+}
+
+fn expect_to_quit_unsaved(run: HostProcess) {
+  run.type_text("y")
+  expect run.wait_for_exit(1s) == 0 and last_words(run) == "chair: the walk isn't saved"
+}
+
+test "a backup in the save's place shows at the next key, until it's moved away" with scenarios {
+  set_time_limit(300s)
+  on_a_machine(() => {
+    backup = make_backup()
+    scenarios.remove_file(usual_file)
+    run = start_with_help()
+    _ = press(run, ">qq")
+    scenarios.write_file(usual_file, backup)
+    expect_unsaved_box(run)
+    if each(true, false) {
+      expect_to_quit_unsaved(run)
+      expect saved_bytes() == backup
+    } else {
+      _ = press(run, "n")
+      main_host()
+        .run_function(() => io.rename("/home/ann/.local/state/chair/save", "/home/ann/away"))
+      expect press(run, "v").contains("on pace")
+      kill(run)
+      expect press(start_with_carry_on("23:01"), " d").contains("Won 0, lost 0")
+    }
+  })
+}
+
+test "an older folder in the folder's place shows at the next key, and on quitting" with scenarios {
+  set_time_limit(300s)
+  on_a_machine(() => {
+    run = start_with_help()
+    older = saved_bytes()
+    scenarios.write_file("/home/ann/old/save", older)
+    _ = press(run, walk + "n>qq")
+    main_host().run_function(() => {
+      io.remove_tree("/home/ann/.local/state/chair")
+      io.rename("/home/ann/old", "/home/ann/.local/state/chair")
+    })
+
+    expect_unsaved_box(run)
+    expect_to_quit_unsaved(run)
+    expect saved_bytes() == older
+  })
+}
+
+test "a key that moves nothing saves afresh if the save or its folder has gone" with scenarios {
+  set_time_limit(300s)
+  gone: Path = if each(true, false) {
+    "/home/ann/.local/state/chair"
+  } else {
+    "/home/ann/.local/state/chair/save"
+  }
+
+  on_a_machine(() => {
+    first = start_with_help()
+    _ = press(first, walk + "n>qq")
+    main_host().run_function(() => io.remove_tree(gone))
+    expect press(first, "\x1b").contains("The walk is saved.")
+    kill(first)
+
+    second = start_with_carry_on("23:01")
+    expect press(second, " d").contains("Won 1, lost 0")
+    _ = press(second, "d")
+    quit(second)
+    expect last_words(second) == ""
   })
 }
