@@ -227,6 +227,7 @@ type Fault = room_for(Few) | error_after(Few)
 type Happening =
   | key(Command, Fault?)
   | giving_up(Fault?)
+  | idle_key(Fault?)
   | put(Stranger, Placing)
   | file_removed
   | folder_removed
@@ -240,7 +241,12 @@ fn Run.keep_despite(edit self, fault: Fault?) -> Bool {
   is_saved
 }
 
-test "whatever is done to the save during play, the game only ever writes over its own" (
+fn expect_folder_to_hold(game: Game) {
+  saved = save_file.read(game.app.night.town, io.read(save_path))
+  expect saved.diary == game.diary and (saved.app == game.app or game.app.night.is_over())
+}
+
+test "whatever is done to the save, the game only writes over its own, and knows if it's saved" (
   happenings: List<Happening>,
 ) {
   var run = Run.new()
@@ -252,6 +258,7 @@ test "whatever is done to the save during play, the game only ever writes over i
     match happening {
       :key(command, _) => run.game.obey(command)
       :giving_up(_) => run.game.start_another()
+      :idle_key(_) => {}
       :put(which, how) => {
         file = which.bytes(saves)
         put_in_place(file, how)
@@ -262,21 +269,19 @@ test "whatever is done to the save during play, the game only ever writes over i
     }
 
     if saved_bytes() is none { stranger = none }
-    :key(_, fault) | :giving_up(fault) = happening else continue
-    _ = run.keep_despite(fault)
+    :key(_, fault) | :giving_up(fault) | :idle_key(fault) = happening else continue
+    is_saved = run.keep_despite(fault)
+    if is_saved { expect_folder_to_hold(run.game) }
     if stranger is not none {
-      expect saved_bytes() == stranger
-    } else if saved_bytes() is some(file) {
-      saves.push(file)
+      expect saved_bytes() == stranger and not is_saved
+    } else {
+      expect is_saved or fault is not none
+      if saved_bytes() is some(file) { saves.push(file) }
     }
   }
 
   game = run.quit()
-  if stranger is none {
-    expect Run.new().game.diary == game.diary
-  } else {
-    expect saved_bytes() == stranger
-  }
+  if stranger is none { expect_folder_to_hold(game) } else { expect saved_bytes() == stranger }
 }
 
 test "a save that fails at any point, and can't be read back either, is made good later" {

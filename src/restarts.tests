@@ -399,3 +399,75 @@ test "a key that moves nothing saves afresh if the save or its folder has gone" 
     expect last_words(second) == ""
   })
 }
+
+type Screen = help | play | leg_up | fallen | diary | stop_for_now | carry_on | opening_time
+
+fn start_at(screen: Screen) -> HostProcess {
+  run = start_with_help()
+  _ = press(run, match screen {
+    :help => "?"
+    :play | :carry_on => ">qq"
+    :leg_up => ">q"
+    :fallen => "q"
+    :diary => "d"
+    :stop_for_now => ">qq\x1b"
+    :opening_time => oversleep
+  })
+
+  if screen is not :carry_on { return run }
+  kill(run)
+  start_with_carry_on("23:01")
+}
+
+test "on any screen, even a key that does nothing shows whether the walk is saved" with scenarios {
+  on_a_machine(() => {
+    run = start_at(each(Screen.all))
+    before = screen_of(run)
+    for key in ["x", "\t", "\x1b[15~"] {
+      scenarios.write_file(usual_file, "junk")
+      expect press(run, key).lines()[0].contains("not saved")
+      scenarios.remove_file(usual_file)
+      expect press(run, key) == before and not saved_bytes().is_empty()
+    }
+  })
+}
+
+test "a terminal that's too small to play in still says whether the walk is saved" with scenarios {
+  on_a_machine(() => {
+    run = start_with_help()
+    run.resize(79, 24)
+    expect not press(run, "x").contains("saved")
+    scenarios.write_file(usual_file, "junk")
+    expect press(run, "x").contains("The walk isn't saved.")
+  })
+}
+
+// Each has a screen, and the key there that quits, or else the game gets SIGTERM.
+const exits: List<(Screen, Text?, Int)> = [
+  (:stop_for_now, "y", 0),
+  (:carry_on, "\x1b", 0),
+  (:opening_time, "\x1b", 0),
+  (:play, "\x03", 130),
+  (:play, none, 143),
+]
+
+type Mishap = removed | replaced | full | removed_and_full
+
+test "however the game quits, it says that the walk isn't saved just when that's so"
+    with scenarios {
+  set_time_limit(300s)
+  ((screen, key, status), mishap) = (each(exits), each(Mishap.all))
+  on_a_machine(() => {
+    run = start_at(screen)
+    if mishap is :removed | :removed_and_full { scenarios.remove_file(usual_file) }
+    if mishap is :replaced { scenarios.write_file(usual_file, "junk") }
+    if mishap is :full | :removed_and_full { scenarios.set_disk_fault(:full) }
+    if key is some(text) { run.type_text(text) } else { run.signal(:term) }
+    expect run.wait_for_exit(1s) == status
+
+    is_saved = mishap is :removed | :full
+    expect is_saved
+      == (scenarios.read_file_bytes(usual_file) is some(file) and file != "junk".bytes)
+    expect last_words(run) == if is_saved { "" } else { "chair: the walk isn't saved" }
+  })
+}
