@@ -16,9 +16,9 @@ None.
 7. **A fair night.** The walk can be done in time, and I can always back out of a bad stance.
 8. **No false offers.** While a leg is up, the message offers another `○` only if there is one, and
    says that the foot has nowhere safe to stand only if that's so.
-9. **Carrying on.** Whatever the screen has shown is kept, unless it says "not saved". However the
-   game was stopped, the same keys give the same night, so quitting never undoes a fall. That means
-   quitting, signals and kills, and not a power cut.
+9. **Carrying on.** Unless the screen says that the walk isn't saved, the folder held it as of my last
+   key, whether or not that moved the chair. However the game was stopped, the same keys give the same
+   night, so quitting never undoes a fall. That means quitting, signals and kills, and not a power cut.
 10. **The diary.** Each night is counted at most once, and each that ends is counted. The best is a
     night that I really won, and never gets worse.
 11. **The folder.** Nothing in it can put the chair in a stance that the rules forbid. If it's in
@@ -85,7 +85,8 @@ None.
 - A late walk is saved from K on, and is carried on like any unfinished night. If the game stops at the
   "Opening time" box, the next one starts a new night.
 - A save that failed is tried again at each key, and on quitting. "not saved" takes the place of the
-  pace or of "late", and shows at the ending too.
+  pace or of "late", and shows at the ending too. A terminal that's too small for the header says
+  "The walk isn't saved." A folder that can't be written counts as "not saved" even before a move.
 - The game waits for the disk at the start, when a night or a late walk ends or is given up, at K, and
   on quitting. A power cut in between can lose the keys since then, even a fall, or on some disks leave
   a file that's refused as damaged. A file that has lost its last keys reads as an earlier moment.

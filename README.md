@@ -52,7 +52,11 @@ using the folder, or its file is unreadable, damaged or impossible, the game say
 If something else changes the save during play, as when you put a backup back, the file wins. The game
 plays on as `not saved` and never writes over it, until you move it away. It compares the file just before
 each write, but can't notice a change in the instant between the two, which may be overwritten or damaged.
-So it's safest to quit before you restore a backup.
+So it's safest to quit before you restore a backup. If the save or its folder has simply gone, the next
+key saves the night and the diary afresh.
+
+Whenever the game quits unsaved, even by Ctrl-C or a signal that it can catch, it prints `chair: the walk
+isn't saved` on standard error. That doesn't change the exit status.
 
 ## What's proved
 - **Balance.** The chair stands exactly when the combined weight isn't beyond all of its supports in
@@ -127,6 +131,7 @@ one's layout.
 - That a full disk at K can't bring a lost night back to be counted again.
 - That a save that something else has put there is left as it is, and that the game's own failed writes
   aren't taken for one. Random mixes of keys, disk faults and changes to the folder are tried.
+- That the screen says truly whether the walk is saved after any key, and so does quitting.
 - That only one game uses a folder, and that a refused folder is left as it is.
 - The pace, its targets, "late" in the header, and when "Carry on?" and K are offered.
 - Reading the street plans, the endings, and all other drawing.

@@ -75,17 +75,21 @@ pub fn Keeper.keep(edit self, game: Game) -> Bool {
   (@add(game) catch _ { false }) or (@replace(game) catch _ { false })
 }
 
-// Saves the game once more, as a whole, and lets go of the folder.
-pub fn Keeper.close(take self, game: Game) {
-  _ = @replace(game) catch _ { false }
+// Saves the game once more, as a whole, and lets go of the folder. Returns whether it's saved.
+pub fn Keeper.close(take self, game: Game) -> Bool {
+  // A disk with no room for a second copy may still hold every key.
+  is_kept = @keep(game)
+  (@replace(game) catch _ { false }) or is_kept
 }
 
 fn Keeper.add(edit self, game: Game) -> Bool {
   var written = @written.take() else return false
   end = written.size
   entries = written.add(game) else return false
+
+  // Even with nothing to add, the file may have been removed or replaced.
+  found = @own_file() else return false
   if not entries.is_empty() {
-    found = @own_file() else return false
     folder = @folder() else return false
     file = folder.open_to_write(file_name, create: false)
     if file.size() != end { return false }

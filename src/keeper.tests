@@ -30,7 +30,7 @@ fn Run.kill(take self) -> Game { @game }
 
 fn Run.quit(take self) -> Game {
   Run { keeper, game } = take self
-  keeper.close(game)
+  _ = keeper.close(game)
   game
 }
 
@@ -241,9 +241,12 @@ fn Run.keep_despite(edit self, fault: Fault?) -> Bool {
   is_saved
 }
 
-fn expect_folder_to_hold(game: Game) {
-  saved = save_file.read(game.app.night.town, io.read(save_path))
-  expect saved.diary == game.diary and (saved.app == game.app or game.app.night.is_over())
+fn folder_holds(game: Game) -> Bool {
+  saved = save_file.read(game.app.night.town, saved_bytes() else return false) catch _ {
+    return false
+  }
+
+  saved.diary == game.diary and (saved.app == game.app or game.app.night.is_over())
 }
 
 test "whatever is done to the save, the game only writes over its own, and knows if it's saved" (
@@ -271,7 +274,7 @@ test "whatever is done to the save, the game only writes over its own, and knows
     if saved_bytes() is none { stranger = none }
     :key(_, fault) | :giving_up(fault) | :idle_key(fault) = happening else continue
     is_saved = run.keep_despite(fault)
-    if is_saved { expect_folder_to_hold(run.game) }
+    expect folder_holds(run.game) or not is_saved
     if stranger is not none {
       expect saved_bytes() == stranger and not is_saved
     } else {
@@ -280,8 +283,9 @@ test "whatever is done to the save, the game only writes over its own, and knows
     }
   }
 
-  game = run.quit()
-  if stranger is none { expect_folder_to_hold(game) } else { expect saved_bytes() == stranger }
+  Run { keeper, game } = take run
+  expect keeper.close(game) == (stranger is none)
+  if stranger is none { expect folder_holds(game) } else { expect saved_bytes() == stranger }
 }
 
 test "a save that fails at any point, and can't be read back either, is made good later" {

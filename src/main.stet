@@ -45,8 +45,8 @@ fn run_on_screen(edit state: State) -> ui.Ending {
   options = ui.Options { uses_mouse: false, uses_alt: false }
   (ending, received) = terminal.full_screen(time_to_stop, screen => with ScreenIo = screen.io() {
     ui.run(edit state, options, (edit draft, edit provider) => with ui.View = edit provider {
-      // This is outside any handler so that nothing is drawn before it's saved. It writes nothing
-      // if the game hasn't changed.
+      // This is outside any handler so that nothing is drawn before it's saved. It only reads the
+      // file if that holds the game already.
       is_saved = keep(draft.game)
       view.show(edit draft, is_saved)
     })
@@ -76,15 +76,15 @@ fn main() -> u8 {
   }
 
   var state = State.new(game)
-  ending = with Saving = KeeperSlot { keeper: opened } {
+  (ending, is_saved) = with Saving = KeeperSlot { keeper: opened } {
     ended = run_on_screen(edit state) catch e {
       return io.report(1, "chair: can't use the terminal: {e}")
     }
 
-    if Saving.take_out() is some(last) { last.close(state.game) }
-    ended
+    (ended, Saving.take_out() is some(last) and last.close(state.game))
   }
 
+  if not is_saved { Log.line("chair: the walk isn't saved") }
   match ending {
     :quit => 0
     :interrupted => 130  // as a shell reports Ctrl-C

@@ -41,4 +41,5 @@ test "with no home to save in, play goes on" {
   run_as_written()
   Stdin.after(1s, " q\x1by")
   expect main() == 0 and Stdout.out.contains("not saved")
+  expect Log.lines == ["chair: the walk isn't saved"]
 }

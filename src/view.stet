@@ -59,7 +59,9 @@ pub fn show(edit state: State, is_saved: Bool) {
   ui.with_size((columns, rows) => {
     // No leg can be lifted unless its forecast is on the screen.
     if columns < min_columns or rows < min_rows {
-      return ui.text("The chair needs a terminal of {min_columns} by {min_rows}. Ctrl-C quits.")
+      ui.text("The chair needs a terminal of {min_columns} by {min_rows}. Ctrl-C quits.")
+      if not is_saved { ui.text("The walk isn't saved.", style: style_for(:worried)) }
+      return
     }
 
     show_night(state.game, is_saved, rows)
