@@ -471,3 +471,31 @@ test "however the game quits, it says that the walk isn't saved just when that's
     expect last_words(run) == if is_saved { "" } else { "chair: the walk isn't saved" }
   })
 }
+
+test "Alt-G and Alt-Y do nothing, and Esc and then G give up" with scenarios {
+  on_a_machine(() => {
+    run = start_at(:play)
+    before = screen_of(run)
+    expect press(run, "\x1bg") == before and press(run, "\x1by") == before
+    expect press(run, "d").contains("Won 0, lost 0")
+    _ = press(run, "d")
+    run.type_text("\x1b")
+    scenarios.wait(500ms)
+    expect press(run, "g").contains("23:00  opens") and press(run, "d").contains("Won 0, lost 1")
+  })
+}
+
+test "Alt-Q leaves the help open" with scenarios {
+  on_a_machine(() => {
+    screen = press(start_at(:help), "\x1bq")
+    expect screen.contains("Press Space to play") and screen.contains("23:00  opens")
+  })
+}
+
+test "Alt-K leaves the box open at opening time, and K then keeps walking" with scenarios {
+  on_a_machine(() => {
+    run = start_at(:opening_time)
+    expect press(run, "\x1bk").contains("K keeps walking.") and run.exit_code() is none
+    expect press(run, "k").contains("late  07:00")
+  })
+}
