@@ -499,3 +499,15 @@ test "Alt-K leaves the box open at opening time, and K then keeps walking" with 
     expect press(run, "k").contains("late  07:00")
   })
 }
+
+test "Alt with any letter does nothing, on any screen" with scenarios {
+  set_time_limit(300s)
+  on_a_machine(() => {
+    run = start_at(each(Screen.all))
+    (screen, file) = (screen_of(run), saved_bytes())
+    for letter in "abcdefghijklmnopqrstuvwxyzABCDEFGHIJKLMNOPQRSTUVWXYZ".chars {
+      run.type_text("\x1b{letter}")
+      expect press(run, "") == screen and saved_bytes() == file and run.exit_code() is none
+    }
+  })
+}
