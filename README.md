@@ -22,6 +22,9 @@ It needs a terminal of at least 80 by 24, and looks best in 256 colors.
 | `G` | Gives up the night, in Esc's box or in "Carry on?" |
 | `K` | Keeps walking, in the "Opening time" box |
 
+Alt with a letter does nothing. A terminal sends that as Esc and the letter, so if a key arrives within
+50 ms of Esc, as it may over a slow link or while the game waits for the disk, neither does anything.
+
 The weight `◆` has to stay on the green patch between the supports. Each leg has a card that says
 whether it `holds` or `TIPS`, and where the cat will slide, from `o` to `@`. If it tips, the card
 suggests keys to press first, or says that the leg is `pinned` until another has stepped. For a first
@@ -111,7 +114,8 @@ shows, including whether the walk is saved. The proofs hold for any town, so the
 one's layout.
 
 ## What's only tested
-- That each key gives the right command, and that no other byte gives one.
+- That each key gives the right command, that no other byte gives one, and that Alt with a letter does
+  nothing on any screen.
 - That the cards show the forecast: the verdict, the cat's two cells and its arrow. The cards are
   compared with what happens at every move of a whole walk, and on random detours from it.
 - That the keys a card suggests make its leg hold, and that no shifts or braces would free a `pinned`

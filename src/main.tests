@@ -14,7 +14,8 @@ test "Esc and Y quit, and the terminal is put back" {
   // If a key were lost, the program would rightly keep running.
   run_as_written()
   Stdin.after(1s, " ")
-  Stdin.after(2s, "\x1by")
+  Stdin.after(2s, "\x1b")
+  Stdin.after(3s, "y")
   expect main() == 0 and Terminal.mode is :normal
   expect Stdout.out.contains("23:00")
 }
@@ -39,7 +40,8 @@ test "it says so if there's no terminal" {
 
 test "with no home to save in, play goes on" {
   run_as_written()
-  Stdin.after(1s, " q\x1by")
+  Stdin.after(1s, " q\x1b")
+  Stdin.after(2s, "y")
   expect main() == 0 and Stdout.out.contains("not saved")
   expect Log.lines == ["chair: the walk isn't saved"]
 }

@@ -45,7 +45,8 @@ fn kill(run: HostProcess) {
 }
 
 fn quit(run: HostProcess) {
-  run.type_text("\x1by")
+  _ = press(run, "\x1b")
+  run.type_text("y")
   expect run.wait_for_exit(1s) == 0
 }
 
@@ -116,9 +117,11 @@ test "a night that's lost or given up is counted once, though the game is killed
     second = start_with_help()
     page = press(second, "d")
     expect page.contains("Won 0, lost 1") and page.contains("No best night yet")
-    expect press(second, " >qq\x1bg").contains("23:00  opens")
+    _ = press(second, " >qq\x1b")
+    expect press(second, "g").contains("23:00  opens")
     expect press(second, "d").contains("Won 0, lost 2")
-    expect press(second, " >\x1bgd").contains("Won 0, lost 2")
+    _ = press(second, " >\x1b")
+    expect press(second, "gd").contains("Won 0, lost 2")
     kill(second)
     expect press(start_with_help(), "d").contains("Won 0, lost 2")
   })
@@ -139,8 +142,13 @@ test "a late walk carries on after it's stopped, and stays one loss however it e
 
     third = start_with_carry_on("The Beach, 08:42, on the way home.")
     expect press(third, " ") == at_the_sea
-    (keys, answer) = each((walk[360..], "200 minutes after"), ("\x1bg", "on pace  23:00"))
-    expect press(third, keys).contains(answer)
+    if each(true, false) {
+      expect press(third, walk[360..]).contains("200 minutes after")
+    } else {
+      _ = press(third, "\x1b")
+      expect press(third, "g").contains("on pace  23:00")
+    }
+
     kill(third)
 
     page = press(start_with_help(), "d")
@@ -227,6 +235,7 @@ const moments = [
   ("06:45  opens", "Won 0, lost 0"),
   ("23:00  opens", "Won 0, lost 1"),
   ("23:15  opens", "Won 0, lost 1"),
+  ("23:15  opens", "Won 0, lost 1"),
   ("23:00  opens", "Won 0, lost 2"),
 ]
 
@@ -240,14 +249,15 @@ test "whenever a game is killed or its disk fails, what it showed as saved is ke
     // A power cut may lose the latest keys, so keeper.tests tries that.
     simulate(only: [:crash, :error], () => {
       for (keys, answer) in [
-        ("q ", "06:45"),
-        ("q", "07:00"),
-        ("nq ", "23:15"),
-        ("\x1bg", "23:00"),
+        ("q ", "06:45  opens"),
+        ("q", "07:00  opens"),
+        ("nq ", "23:15  opens"),
+        ("\x1b", "Stop for now?"),
+        ("g", "23:00  opens"),
       ] {
         run.type_text(keys)
         typed += 1
-        has_shown = becomes_true(1m, () => screen_of(run).contains("{answer}  opens"))
+        has_shown = becomes_true(1m, () => screen_of(run).contains(answer))
         if not has_shown { break }
         if not screen_of(run).contains("not saved") { shown = typed }
       }

@@ -77,7 +77,9 @@ fn play_three_nights() {
 
   terminal.add("nq".bytes)
   wait_for(terminal, edit screen, "Over it goes!")
-  terminal.add("\x1by".bytes)
+  terminal.add("\x1b".bytes)
+  wait_for(terminal, edit screen, "The walk is saved.")
+  terminal.add("y".bytes)
 
   // Read to the end, since it can't end while the terminal's buffer is full.
   while tasks.limit_waits(10s, () => terminal.next()) is not none {}
