@@ -1,6 +1,10 @@
+import extra/tui
+import server/scenarios
 import ./app { Command }
 import ./grid { Direction }
+import ./main
 import ./streets
+import ./walks { commands_for, walk, with_arrows }
 
 fn after(commands: [Command]) -> App {
   var state = App.new(streets.seaside_town())
@@ -83,4 +87,60 @@ test "the weight is on the green patch while the chair stands, and off the red o
 
 test "a map of any size can be drawn" (columns: u8, rows: u8, commands: List<Command>) {
   expect frame_after(commands, (Int(columns), Int(rows) % 32)).columns == columns
+}
+
+// Returns each character that a terminal shows after this output, by row and column.
+fn shown_by(output: Str) -> List<List<(Char, Style)>> {
+  var pane = tui.Pane.new(80, 24, 0)
+  _ = pane.push(output.bytes)
+  pane.frame(0)
+    .runs()
+    .map(row => row.flat_map(run => run.text.char_list().map(char => (char, run.style))))
+}
+
+const map_size = (53, 19)
+
+// Checks what the help says against a map that's shown in 16 colors.
+fn expect_help_to_be_true(app: App, rows: [List<(Char, Style)>]) {
+  (town, pose) = (app.night.town, app.shown_pose())
+  corner = view_corner(app, map_size.0, map_size.1)
+  scene = Scene { town, pose, has_fallen: app.has_fallen(), corner }
+  cat = spot_of(pose.seat.plus(pose.cat.offset()))
+  for y in 0..map_size.1 {
+    for x in 0..map_size.0 {
+      spot = corner.plus(Point { x, y })
+      (ground, paper) = (town.ground(cell_at(spot)), rows[y][x].1.background)
+      is_cat = (spot.x - cat.x).abs() <= 2 and cat.y - 1 <= spot.y <= cat.y
+      is_foot = pose.feet.any(
+        foot => spot.y == spot_of(foot.cell).y and (spot.x - spot_of(foot.cell).x).abs() <= 1
+      )
+
+      if is_cat or is_foot { continue }
+      if scene.is_supported(spot) {
+        (bright, dark) = if app.has_fallen() {
+          (Color.numbered(9), Color.red)
+        } else {
+          (Color.numbered(10), Color.green)
+        }
+
+        expect paper == if ground.holds_foot { bright } else { dark }
+      } else if ground.holds_foot {
+        expect paper is not :black | :usual
+      } else if ground is :gutter | :gap | :slot | :flowers {
+        expect paper == :black
+      }
+    }
+  }
+}
+
+test "with TERM=xterm, nothing black holds a foot, and the patch is green" with scenarios {
+  set_time_limit(300s)
+  scenarios.run(main.main, autostart: false, settings: ["TERM=xterm"], () => {
+    run = scenarios.start_command("", has_terminal: true)
+    keys = walk[..each(60, 150, 302, 360)]
+    scenarios.wait(1s)
+    run.type_text(with_arrows(" " + keys))
+    scenarios.wait(1s)
+    expect_help_to_be_true(after(commands_for(keys)), shown_by(run.terminal_output())[2..])
+  })
 }
