@@ -4,6 +4,7 @@ import ./app { Command }
 import ./grid { Direction }
 import ./main
 import ./streets
+import ./town { Ground }
 import ./walks { commands_for, walk, with_arrows }
 
 fn after(commands: [Command]) -> App {
@@ -143,4 +144,29 @@ test "with TERM=xterm, nothing black holds a foot, and the patch is green" with 
     scenarios.wait(1s)
     expect_help_to_be_true(after(commands_for(keys)), shown_by(run.terminal_output())[2..])
   })
+}
+
+fn shown_in_16_colors(app: App) -> List<List<(Char, Style)>> {
+  var frame = Frame.new(map_size), display = tui.Display.new(tui.Modes { palette: :ansi16 })
+  draw(edit frame, app)
+  shown_by(display.draw(frame))
+}
+
+test "in 16 colors the help is true all along a walk, and after any lift or fall from it" {
+  set_time_limit(300s)
+  var walker = after([]), seen = Set<Text>(), falls = 0
+  for index, command in commands_for(walk) {
+    walker.obey(command)
+    if index % 4 != 0 { continue }
+
+    var lifter = copy walker
+    lifter.obey(:leg(Leg.all[index / 4 % Leg.all.size]))
+    if lifter.has_fallen() { falls += 1 }
+    for app in [walker, lifter] { expect_help_to_be_true(app, shown_in_16_colors(app)) }
+    for cell in walker.shown_pose().seat.square_around(3) {
+      seen.add(walker.night.town.ground(cell).name)
+    }
+  }
+
+  expect falls > 0 and Ground.all.all(ground => seen.has(ground.name) or not ground.holds_foot)
 }
