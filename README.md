@@ -7,7 +7,9 @@ the surf, and be back under the table before 07:00.
     stet build
     tmp/main
 
-It needs a terminal of at least 80 by 24, and looks best in 256 colors.
+It needs a terminal of at least 80 by 24, and looks best in 256 colors. In 16, the patch is bright green
+over footholds and plain green over the rest, and the streets are gray, so the terminal has to be able to
+show bright backgrounds. With `NO_COLOR` there's no patch.
 
 | Key | What it does |
 |-|-|
@@ -122,6 +124,7 @@ one's layout.
   leg. These are tried on the same walk and detours.
 - That the message offers a lifted foot another `○` just when the arrows can take it to one, and says
   when it has none, or only the one under it. Every leg is tried at every aim, all along a walk.
+- That the help is true in 16 colors too: nothing black holds a foot, and the patch is green.
 - That each foot shows on the map, on those detours, unless the lifted foot is over it.
 - That the walk can be done in time. A search finds a whole walk, and a script plays one in the built
   program.

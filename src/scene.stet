@@ -1,4 +1,5 @@
 // Draws the map: the ground, the patch that the supports hold up, the chair and the cat.
+import colors { ColorSupport }
 import extra/tui { Color, Frame, Style }
 import ./app { App }
 import ./grid { Point }
@@ -19,18 +20,20 @@ pub const raised = Color.numbered(228)
 pub const fur = Color.numbered(214)
 const wood = Color.numbered(180)
 const black = Color.numbered(16)
+const bright_green = Color.numbered(10)
 
 const seat_outline = ["╭─────────╮", "│         │", "│         │", "│         │", "╰─────────╯"]
 
 // `corner` is the spot at the top left of the frame. A spot is a character of the whole town's map.
-data Scene { town: read Town, pose: Pose, has_fallen: Bool, corner: Point }
+data Scene { town: read Town, pose: Pose, has_fallen: Bool, corner: Point, palette: ColorSupport }
 
-pub fn draw(edit frame: Frame, app: App) {
+pub fn draw(edit frame: Frame, app: App, palette: ColorSupport) {
   scene = Scene {
     town: app.night.town,
     pose: app.shown_pose(),
     has_fallen: app.has_fallen(),
     corner: view_corner(app, frame.columns, frame.rows),
+    palette,
   }
 
   scene.draw_ground(edit frame)
@@ -40,7 +43,7 @@ pub fn draw(edit frame: Frame, app: App) {
   scene.draw_cat(edit frame)
   if not app.has_fallen() {
     for cell in app.night.chair.footholds(scene.town) {
-      scene.put(edit frame, spot_of(cell), "○", raised)
+      scene.put_mark(edit frame, spot_of(cell), "○", raised)
     }
   }
 
@@ -78,7 +81,7 @@ fn Scene.draw_ground(self, edit frame: Frame) {
   for y in 0..frame.rows {
     for x in 0..frame.columns {
       spot = @corner.plus(Point { x, y })
-      glyph = glyph_at(@town, spot)
+      glyph = glyph_at(@town, spot, @palette)
       frame.put(x, y, "{glyph.char}", Style { color: glyph.ink, background: @paper_at(spot) })
     }
   }
@@ -86,10 +89,13 @@ fn Scene.draw_ground(self, edit frame: Frame) {
 
 // Footholds stay lighter than holes inside the supported patch too.
 fn Scene.paper_at(self, spot: Point) -> Color {
-  if not @is_supported(spot) { return glyph_at(@town, spot).paper }
+  if not @is_supported(spot) { return glyph_at(@town, spot, @palette).paper }
   holds_foot = @town.ground(cell_at(spot)).holds_foot
   if @has_fallen {
     :numbered(if holds_foot { 160 } else { 124 })
+  } else if @palette is :ansi16 {
+    // The nearest of these to the usual green is cyan.
+    if holds_foot { bright_green } else { :green }
   } else {
     :numbered(if holds_foot { 29 } else { 22 })
   }
@@ -111,6 +117,11 @@ fn Scene.put(self, edit frame: Frame, start: Point, text: Str, color: Color) {
     style = Style { color, background: @paper_at(spot), bold: true }
     frame.put(spot.x - @corner.x, spot.y - @corner.y, "{char}", style)
   }
+}
+
+// A small, pale mark would be lost on bright green.
+fn Scene.put_mark(self, edit frame: Frame, spot: Point, mark: Str, color: Color) {
+  @put(edit frame, spot, mark, if @paper_at(spot) == bright_green { black } else { color })
 }
 
 fn Scene.beside_seat(self, x: Int, y: Int) -> Point { spot_of(@pose.seat).plus(Point { x, y }) }
@@ -174,5 +185,5 @@ fn Scene.draw_foot(self, edit frame: Frame, leg: Leg, color: Color) {
 
 fn Scene.draw_weight(self, edit frame: Frame) {
   weight = @pose.weight()
-  @put(edit frame, Point { x: weight.x * 2, y: weight.y }, "◆", :numbered(231))
+  @put_mark(edit frame, Point { x: weight.x * 2, y: weight.y }, "◆", :numbered(231))
 }

@@ -15,7 +15,7 @@ fn after(commands: [Command]) -> App {
 
 fn frame_after(commands: [Command], size: (Int, Int) = (54, 19)) -> Frame {
   var frame = Frame.new(size)
-  draw(edit frame, after(commands))
+  draw(edit frame, after(commands), :ansi256)
   frame
 }
 
@@ -105,7 +105,7 @@ const map_size = (53, 19)
 fn expect_help_to_be_true(app: App, rows: [List<(Char, Style)>]) {
   (town, pose) = (app.night.town, app.shown_pose())
   corner = view_corner(app, map_size.0, map_size.1)
-  scene = Scene { town, pose, has_fallen: app.has_fallen(), corner }
+  scene = Scene { town, pose, has_fallen: app.has_fallen(), corner, palette: :ansi16 }
   cat = spot_of(pose.seat.plus(pose.cat.offset()))
   for y in 0..map_size.1 {
     for x in 0..map_size.0 {
@@ -117,6 +117,10 @@ fn expect_help_to_be_true(app: App, rows: [List<(Char, Style)>]) {
       )
 
       if is_cat or is_foot { continue }
+
+      // A foothold's own marks show, and so does the chair over it.
+      (char, style) = rows[y][x]
+      if ground.holds_foot and not app.has_fallen() { expect char == ' ' or style.color != paper }
       if scene.is_supported(spot) {
         (bright, dark) = if app.has_fallen() {
           (Color.numbered(9), Color.red)
@@ -148,7 +152,7 @@ test "with TERM=xterm, nothing black holds a foot, and the patch is green" with 
 
 fn shown_in_16_colors(app: App) -> List<List<(Char, Style)>> {
   var frame = Frame.new(map_size), display = tui.Display.new(tui.Modes { palette: :ansi16 })
-  draw(edit frame, app)
+  draw(edit frame, app, :ansi16)
   shown_by(display.draw(frame))
 }
 

@@ -1,8 +1,9 @@
 // How the town looks from above. A cell is four characters wide and two high, which makes it about
 // square, and lets a point in half cells fall on one character.
+import colors { ColorSupport }
 import extra/tui { Color }
 import ./grid { Point }
-import ./town { Ground, Town }
+import ./town { Ground, Tile, Town }
 
 pub const cell_width = 4
 pub const cell_height = 2
@@ -40,17 +41,12 @@ table look_of(ground: Ground) -> Look {
 
 pub data Glyph { char: Char, ink: Color, paper: Color }
 
-pub fn glyph_at(town: Town, spot: Point) -> Glyph {
+pub fn glyph_at(town: Town, spot: Point, palette: ColorSupport) -> Glyph {
   cell = cell_at(spot)
-  look = look_of(town.ground(cell))
+  look = look_in(palette, town.tile(cell))
   row = if spot.y == spot_of(cell).y { look.lower } else { look.upper }
   column = spot.x + 1 - spot_of(cell).x
-  paper = if town.ground(cell) is :stair {
-    stair_gray(town.tile(cell).height)
-  } else {
-    Color.numbered(look.paper)
-  }
-
+  paper = Color.numbered(look.paper)
   if column == cell_width - 1 and has_ledge(town, cell) {
     return Glyph { char: '▐', ink: :numbered(252), paper }
   }
@@ -58,8 +54,24 @@ pub fn glyph_at(town: Town, spot: Point) -> Glyph {
   Glyph { char: row.char_list()[column], ink: :numbered(look.ink), paper }
 }
 
-// Lower stairs are darker, to show which way is down. The grays are colors 232 to 255.
-fn stair_gray(height: Int) -> Color { :numbered(u8(233 + height / 2)) }
+// The grays are the colors from here to 255.
+const darkest_gray = 232
+
+fn look_in(palette: ColorSupport, tile: Tile) -> Look {
+  var look = look_of(tile.ground)
+
+  // Lower stairs are darker, to show which way is down.
+  if tile.ground is :stair { look.paper = u8(darkest_gray + 1 + tile.height / 2) }
+
+  // In 16 colors the darker grays would be black, and the middle ones would all be the same. So a
+  // gray foothold is bright black, with white marks.
+  if palette is :ansi16 and tile.ground.holds_foot {
+    if look.paper >= darkest_gray { look.paper = 8 }
+    if look.ink >= darkest_gray { look.ink = 7 }
+  }
+
+  look
+}
 
 // Whether a curb's or a stair's edge runs along this cell's east side.
 fn has_ledge(town: Town, cell: Point) -> Bool {

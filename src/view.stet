@@ -1,4 +1,5 @@
 // What the screen shows, and what each key does.
+import colors { ColorSupport }
 import extra/term_ui as ui
 import extra/tui { Frame, Key, Style }
 import ./app { App, Command }
@@ -55,7 +56,7 @@ fn State.resolve(edit self, choice: dialogs.Resolve?) {
 }
 
 // This runs again after every key, so the state only changes inside a handler.
-pub fn show(edit state: State, is_saved: Bool) {
+pub fn show(edit state: State, is_saved: Bool, palette: ColorSupport) {
   ui.with_size((columns, rows) => {
     // No leg can be lifted unless its forecast is on the screen.
     if columns < min_columns or rows < min_rows {
@@ -64,7 +65,7 @@ pub fn show(edit state: State, is_saved: Bool) {
       return
     }
 
-    show_night(state.game, is_saved, rows)
+    show_night(state.game, is_saved, palette, rows)
     match state.dialog {
       some(:help) => if dialogs.help() { state.dialog = none }
       some(:carry_on) => state.resolve(dialogs.carry_on(state.game.app.night))
@@ -99,7 +100,7 @@ fn handle_keys(edit game: Game) {
   if ui.is_pressed(:char('h'), mods: :ctrl) { game.obey(:take_back) }
 }
 
-fn show_night(game: Game, is_saved: Bool, rows: Size) {
+fn show_night(game: Game, is_saved: Bool, palette: ColorSupport, rows: Size) {
   app = game.app
   header(game, is_saved)
   ui.canvas(height: :fixed(1), (edit frame) => draw_route(edit frame, app))
@@ -107,7 +108,7 @@ fn show_night(game: Game, is_saved: Bool, rows: Size) {
   // The two rows above the map and the three below it keep their size.
   map_rows = min(rows - 5, app.night.town.depth() * cell_height)
   ui.row(height: :fixed(map_rows), gap: 1, () => {
-    ui.canvas((edit frame) => scene.draw(edit frame, app))
+    ui.canvas((edit frame) => scene.draw(edit frame, app, palette))
     ui.column(width: :fixed(cards.width), () => side_panel(app))
   })
 

@@ -24,7 +24,9 @@ fn Player.press(edit self, keys: Str) -> Text {
 }
 
 fn Player.frame(edit self) -> Frame {
-  @session.render((edit provider) => with ui.View = edit provider { show(edit @state, @is_saved) })
+  @session.render((edit provider) => with ui.View = edit provider {
+    show(edit @state, @is_saved, :ansi256)
+  })
 }
 
 table arrow(direction: Direction) -> Str {
