@@ -893,3 +893,22 @@ test "below the header, a late walk and its detours look just as they do before 
     _ = (late.press(keys), on_time.press(keys))
   }
 }
+
+test "a card suggests free shifts before a brace, and one brace before two" {
+  (keys, leg, hints, clock): (Size, Leg, List<Text>, Text) = each(
+    (24, :north_west, ["↓→", "→↓"], "23:05"),
+    (24, :north_east, ["↓←"], "23:05"),
+    (302, :south_east, ["←←"], "00:26"),
+    (326, :south_east, ["→←R", "→R←"], "00:35"),
+  )
+  var player = Player.new()
+  hint = read_card(player.press(with_arrows(walk[..keys])), leg).advice.trim_prefix("try ")
+  expect hints.has(hint)
+
+  screen = player.press(hint.char_list().map(name => key_named(name)).join(""))
+  expect read_card(screen, leg).verdict == "holds" and screen.contains("{clock}  opens")
+}
+
+test "a card still suggests a brace where no shifts would do" {
+  expect read_card(Player.new().press(with_arrows(walk[..211])), :north_west).advice == "try E"
+}
