@@ -1,7 +1,9 @@
+import ./app { App }
 import ./night { Night }
 import ./planner
 import ./streets
 import ./town { Street }
+import ./walks { commands_for, walk }
 
 fn chair_after(town: Town, moves: [Move]) -> Chair {
   var outing = Night.new(town)
@@ -52,4 +54,50 @@ test "a chair that can't shift its seat is stuck, unless a wall frees a leg" {
   (posts, walled) = (boxed_in("...#..."), boxed_in("..###.."))
   expect is_stuck(chair_after(posts, []), posts)
   expect way_to_lift(chair_after(walled, []), walled, :north_east) == some([:lean])
+}
+
+// Only a shift is free.
+fn minutes_and_keys(way: [Move]) -> (Size, Size) {
+  (way.count(move => move is not :shift(_)), way.size)
+}
+
+// If every way works, and no other first key would lead to a cheaper one, they're all the cheapest.
+fn expect_cheapest_ways(start: Chair, town: Town, leg: Leg) {
+  stances = planner.adjusted(start, town)
+  ways = Map.of(stances, chair => (chair.pose, way_to_lift(chair, town, leg)))
+  for chair in stances {
+    var offers = List<(Size, Size)>()
+    if chair.attempt(town, :lift(leg)) is :stands(_) { offers.push((0, 0)) }
+    for move in Direction.all.map(direction => Move.shift(direction)) + [:lean, :hook] {
+      if chair.attempt(town, move) is :stands(next) and ways[next.pose] is some(rest) {
+        offers.push(minutes_and_keys([move] + rest))
+      }
+    }
+
+    way = ways[chair.pose]
+    expect way.map(moves => minutes_and_keys(moves)) == offers.min()
+    if way is some(moves) { expect all_stand(chair, town, moves + [:lift(leg)]) }
+  }
+}
+
+fn all_stand(take chair: Chair, town: Town, moves: [Move]) -> Bool {
+  for move in moves {
+    :stands(next) = chair.attempt(town, move) else return false
+    chair = next
+  }
+
+  true
+}
+
+test "from any stance along a walk, a way to lift takes the fewest minutes, and then keys" {
+  set_time_limit(300s)
+  var walker = App.new(streets.seaside_town())
+  for command in commands_for(walk) {
+    walker.obey(command)
+    if command is :leg(_) and walker.night.chair.pose.lifted is none {
+      for leg in Leg.all {
+        expect_cheapest_ways(walker.night.chair, walker.night.town, leg)
+      }
+    }
+  }
 }
