@@ -52,6 +52,7 @@ None.
 - While a leg is up and there's nothing else to report, the message warns that the foot has nowhere
   safe to stand, or says that it's over its only safe foothold, or else offers another `○`.
 - On the map, a lifted foot hides a foot that it's over, and the weight `◆` may hide a letter or a `○`.
+- A card suggests the way that takes the fewest minutes, and of those the fewest keys.
 - A card has room for four suggested keys. If more are needed, it shows three and `…`, and shows the
   rest as those are pressed.
 - A lean needs wall along one whole side of the seat, and slides along that wall with it. A hook takes

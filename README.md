@@ -121,7 +121,8 @@ one's layout.
 - That the cards show the forecast: the verdict, the cat's two cells and its arrow. The cards are
   compared with what happens at every move of a whole walk, and on random detours from it.
 - That the keys a card suggests make its leg hold, and that no shifts or braces would free a `pinned`
-  leg. These are tried on the same walk and detours.
+  leg. These are tried on the same walk and detours. That no other way takes fewer minutes, or as many
+  and fewer keys, is tried from every stance along a walk.
 - That the message offers a lifted foot another `○` just when the arrows can take it to one, and says
   when it has none, or only the one under it. Every leg is tried at every aim, all along a walk.
 - That the help is true in 16 colors too: nothing black holds a foot, and the patch is green.

@@ -1,6 +1,7 @@
 // Looks a little way ahead, to save the player some keys and some guessing.
 import ./chair { Chair, Move }
 import ./grid { Direction, Point }
+import ./night { minutes_for }
 import ./pose { Leg }
 import ./town { Town }
 
@@ -13,19 +14,24 @@ const adjustments: List<Move> = [
   :hook,
 ]
 
-// Returns the fewest shifts and braces after which a leg can be lifted without tipping the chair.
-// If there are none that would do, the leg is pinned until another has stepped.
-pub fn way_to_lift(start: Chair, town: Town, leg: Leg) -> List<Move>? {
-  var found: List<(Chair, List<Move>)> = [(start, [])], index = 0
-  while index < found.size {
-    (chair, way) = copy found[index]
-    if chair.attempt(town, :lift(leg)) is :stands(_) { return way }
-    for move in adjustments {
-      :stands(next) = chair.attempt(town, move) else continue
-      if not found.any(((seen, _)) => seen == next) { found.push((next, way + [move])) }
-    }
+data Way { moves: List<Move>, minutes: Size, end: Chair }
 
-    index += 1
+// Returns the shifts and braces after which a leg can be lifted without tipping the chair. They
+// take the fewest minutes, and then the fewest keys. If there are none that would do, the leg is
+// pinned until another has stepped.
+pub fn way_to_lift(start: Chair, town: Town, leg: Leg) -> List<Move>? {
+  var ways: List<Way> = [Way { moves: [], minutes: 0, end: start }], tried = List<Chair>()
+  while ways.find_min_by(each => (each.minutes, each.moves.size)) is some(cheapest) {
+    way = ways.remove(cheapest)
+    if tried.has(way.end) { continue }
+    if way.end.attempt(town, :lift(leg)) is :stands(_) { return way.moves }
+
+    tried.push(way.end)
+    for move in adjustments {
+      :stands(end) = way.end.attempt(town, move) else continue
+      if tried.has(end) { continue }
+      ways.push(Way { moves: way.moves + [move], minutes: way.minutes + minutes_for(move), end })
+    }
   }
 
   none
