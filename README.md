@@ -52,7 +52,8 @@ under `~/.local/state`. `--save FOLDER` uses another.
 
 If a save fails, play goes on, and the header says `not saved` until one succeeds. If another game is
 using the folder, or its file is unreadable, damaged or impossible, the game says which and exits with
-1. Move the file away to start afresh. A power cut during play may lose the latest keys (see NOTES.md).
+1. Move the file away to start afresh. A folder that can't be locked, as on some network disks, is refused
+as unreadable even if it's empty. A power cut during play may lose the latest keys (see NOTES.md).
 
 If something else changes the save during play, as when you put a backup back, the file wins. The game
 plays on as `not saved` and never writes over it, until you move it away. It compares the file just before
