@@ -129,7 +129,8 @@ fn Keeper.own_file(edit self) -> List<u8>? {
     file
   }
 
-  if found is not none { (@known, @intended) = (found, none) }
+  if found is not none { @known = found }
+  @intended = none
   found
 }
 

@@ -303,3 +303,16 @@ test "a save that fails at any point, and can't be read back either, is made goo
   game = run.kill()
   expect Run.new().game == game
 }
+
+test "a file that the game only tried to write isn't taken for its own" {
+  var run = Run.new()
+  expect run.press("")
+  backup = io.read(save_path)
+  expect run.press(">q")
+  io.remove(save_path)
+  run.game.start_another()
+  expect not run.keep_despite(:room_for(0))
+
+  io.save(save_path, backup)
+  expect not run.press(">") and io.read(save_path) == backup
+}

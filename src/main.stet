@@ -46,8 +46,8 @@ fn run_on_screen(edit state: State) -> ui.Ending {
   options = ui.Options { uses_mouse: false, palette }
   (ending, received) = terminal.full_screen(time_to_stop, screen => with ScreenIo = screen.io() {
     ui.run(edit state, options, (edit draft, edit provider) => with ui.View = edit provider {
-      // This is outside any handler so that nothing is drawn before it's saved. It only reads the
-      // file if that holds the game already.
+      // This is outside any handler so that nothing is drawn before it's saved. It writes nothing
+      // if the file already holds the game.
       is_saved = keep(draft.game)
       view.show(edit draft, is_saved, palette)
     })
