@@ -151,8 +151,8 @@ are about calls that pass those checks.
 ## The code
 The rules are in src/balance, pose, cat, chair and night, and know nothing of the screen.
 src/rulebook.stet says again when each move is allowed and what it does, for the proofs, so a change to
-a move goes there too. The town is drawn as text in src/streets.stet. If you change it, test/run.stet
-and src/walks.tests need a new walk.
+a move goes there too. The town is drawn as text in src/streets.stet. If you change it, src/walks.stet
+needs a new walk.
 
 src/game.stet enters each night in the diary, src/save_file.stet has the file's format, and
 src/keeper.stet writes it. A night is saved as its commands, and so is the best one. So a change to the
