@@ -1,12 +1,6 @@
+import ./fixtures { after }
 import ./night { time_after }
-import ./streets
 import ./walks { commands_for, oversleep, walk }
-
-fn after(commands: [Command]) -> App {
-  var app = App.new(streets.seaside_town())
-  for command in commands { app.obey(command) }
-  app
-}
 
 test "a leg's key lifts it and aims it ahead, and then places it" {
   up = after([:arrow(:east), :leg(:north_west)]).night

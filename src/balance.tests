@@ -1,4 +1,4 @@
-fn at(x: Int, y: Int) -> Point { Point { x, y } }
+import ./fixtures { at }
 
 test "a triangle holds what's inside it or on its edge, and nothing else" {
   triangle = [at(0, 0), at(4, 0), at(0, 4)]

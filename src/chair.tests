@@ -1,8 +1,7 @@
 import ./cat { Cat }
+import ./fixtures { at }
 import ./streets
 import ./town { Street }
-
-fn at(x: Int, y: Int) -> Point { Point { x, y } }
 
 fn foot(x: Int, y: Int) -> Foot { Foot { cell: at(x, y), height: 5 } }
 

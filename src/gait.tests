@@ -1,4 +1,4 @@
-import ./app { App }
+import ./fixtures { after, at }
 import ./night { Night }
 import ./planner
 import ./streets
@@ -10,8 +10,6 @@ fn chair_after(town: Town, moves: [Move]) -> Chair {
   for move in moves { expect outing.play(move) is :stands(_) }
   outing.chair
 }
-
-fn at(x: Int, y: Int) -> Point { Point { x, y } }
 
 test "at the start, one shift frees any leg" {
   town = streets.seaside_town()
@@ -91,7 +89,7 @@ fn all_stand(take chair: Chair, town: Town, moves: [Move]) -> Bool {
 
 test "from any stance along a walk, a way to lift takes the fewest minutes, and then keys" {
   set_time_limit(300s)
-  var walker = App.new(streets.seaside_town())
+  var walker = after([])
   for command in commands_for(walk) {
     walker.obey(command)
     if command is :leg(_) and walker.night.chair.pose.lifted is none {

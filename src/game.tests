@@ -1,20 +1,10 @@
+import ./fixtures { game_after, play }
 import ./night { time_after }
-import ./streets
-import ./walks { commands_for, oversleep, walk }
-
-fn Game.press(edit self, keys: Str) {
-  for command in commands_for(keys) { @obey(command) }
-}
-
-fn after(keys: Str) -> Game {
-  var game = Game.new(App.new(streets.seaside_town()))
-  game.press(keys)
-  game
-}
+import ./walks { oversleep, walk }
 
 fn Game.play_another(edit self, keys: Str) {
   @start_another()
-  @press(keys)
+  play(edit self, keys)
 }
 
 fn Game.score(self) -> (Int, Int) { (@diary.won, @diary.lost) }
@@ -25,25 +15,25 @@ fn Game.best(self) -> (Text, Int) {
 }
 
 test "a night is counted the moment it ends, and only once" {
-  (keys, score) = each((walk, (1, 0)), ("q ".repeat(31) + "q", (0, 1)))
-  var game = after(keys[..keys.size - 1])
+  (keys, score) = each((walk, (1, 0)), (oversleep, (0, 1)))
+  var game = game_after(keys[..keys.size - 1])
   expect game.score() == (0, 0)
-  game.press(keys[keys.size - 1..])
+  play(edit game, keys[keys.size - 1..])
   expect game.score() == score
-  game.press(" z><qq")
+  play(edit game, " z><qq")
   game.start_another()
-  expect game.score() == score and game.app.night == after("").app.night
+  expect game.score() == score and game.app.night == game_after("").app.night
 }
 
 test "giving up is a loss if any time had passed" {
   (keys, lost) = each(("", 0), (">", 0), (">q", 0), (">qq", 1), (">qqz<", 1), ("q", 1))
-  var game = after(keys)
+  var game = game_after(keys)
   game.start_another()
   expect game.score() == (0, lost) and game.diary.best is none and not game.app.has_fallen()
 }
 
 test "a late walk stays one loss, whether it gets home or is given up" {
-  var game = after(oversleep + each("k", "k >qq", "k q ", "k " + walk))
+  var game = game_after(oversleep + each("k", "k >qq", "k q ", "k " + walk))
   expect game.app.night.has_kept_walking and game.score() == (0, 1)
   expect game.diary.best is none and not game.is_new_best
   game.play_another(oversleep)
@@ -51,7 +41,7 @@ test "a late walk stays one loss, whether it gets home or is given up" {
 }
 
 test "the best is the earliest win, then the one with fewer falls, then the older" {
-  var game = after("q " + walk)
+  var game = game_after("q " + walk)
   expect game.is_new_best and game.best() == ("02:35", 1)
   game.play_another(">{"qqz".repeat(15)}<" + walk)
   expect game.is_new_best and game.best() == ("02:35", 0)
@@ -63,20 +53,20 @@ test "the best is the earliest win, then the one with fewer falls, then the olde
   expect game.app.night.minutes == 215 and game.app.night.falls == 0
   expect not game.is_new_best and game.diary.targets() != game.app.night.stamps
 
-  game.play_another("q ".repeat(32))
+  game.play_another(oversleep + " ")
   expect not game.is_new_best and game.best() == ("02:35", 0) and game.score() == (4, 1)
 }
 
 test "an earlier win is better even with more falls" {
-  var game = after(">{"qqz".repeat(16)}<" + walk)
+  var game = game_after(">{"qqz".repeat(16)}<" + walk)
   game.play_another("q " + walk)
   expect game.is_new_best and game.best() == ("02:35", 1)
 }
 
 test "the targets are fixed until a win, and then are the best night's stamps" {
-  expect after("").diary.targets().map(target => time_after(target)).join(" ")
+  expect game_after("").diary.targets().map(target => time_after(target)).join(" ")
     == "23:20 23:45 00:20 01:10 01:45 01:55 02:25 03:25 04:00 05:05 05:35 06:00"
 
-  won = after(walk)
+  won = game_after(walk)
   expect won.diary.targets() == won.app.night.stamps
 }

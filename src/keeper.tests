@@ -6,6 +6,8 @@ import ./walks { commands_for, oversleep, walk }
 
 with Fs, Disk, FileInfo, FileControl = FakeDisk.new()
 
+const save_path: Path = "state/chair/save"
+
 // A game that's saved after each key.
 type Run { keeper: Keeper, game: Game }
 
@@ -58,7 +60,7 @@ test "a second game is kept out until the first has gone" {
 test "a file that's damaged or can't be read is refused, and left as it is" {
   _ = saved_by(">qq")
   before = copy Fs.files
-  path: Path = if each(true, false) { "state/chair" } else { "state/chair/save" }
+  path: Path = if each(true, false) { "state/chair" } else { save_path }
   chmod(path, 0)
   expect Run.new() fails :unreadable
   chmod(path, 0x1c0)
@@ -67,7 +69,7 @@ test "a file that's damaged or can't be read is refused, and left as it is" {
   junk = each("junk", "")
   Fs.files["state/chair/save"] = copy junk.bytes
   expect Run.new() fails :damaged
-  expect io.read("state/chair/save") == junk.bytes
+  expect io.read(save_path) == junk.bytes
 }
 
 test "behind a folder that can't be entered, play goes on and what's saved is left as it is" {
@@ -83,7 +85,7 @@ test "behind a folder that can't be entered, play goes on and what's saved is le
 
 test "a folder that can only be read is carried on from, unsaved" {
   game = saved_by(">qq")
-  chmod("state/chair/save", 0x100)
+  chmod(save_path, 0x100)
   chmod("state/chair", 0x140)
   var run = Run.new()
   expect run.game == game and not run.press("z")
@@ -133,7 +135,7 @@ test "a folder that couldn't be made is used once it can be" {
 test "a file or a folder that's removed during play is saved again" {
   var run = Run.new()
   expect run.press(">q")
-  if each(true, false) { io.remove_tree("state") } else { io.remove("state/chair/save") }
+  if each(true, false) { io.remove_tree("state") } else { io.remove(save_path) }
   expect run.press("q")
   game = run.kill()
   expect Run.new().game == game
@@ -189,8 +191,6 @@ test "a power cut doesn't take a late walk back to before opening time" {
   Disk.restart(each(0..10))
   expect Run.new().game == game
 }
-
-const save_path: Path = "state/chair/save"
 
 fn saved_bytes() -> List<u8>? { Fs.files.get("state/chair/save") }
 

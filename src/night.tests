@@ -1,11 +1,7 @@
+import ./fixtures { quay }
 import ./grid { Point }
-import ./town { Street }
 
-// The seat starts at (3, 3), and the sea is one step from the north-east foot.
-fn by_the_sea() -> Night {
-  plan = ".......\n.......\n.....w.\n...T...\n.......\n.......\n.......\n0000000"
-  Night.new(Town.new([Street { name: "Quay", plan }]))
-}
+fn by_the_sea() -> Night { Night.new(quay()) }
 
 fn Night.play_all(edit self, moves: [Move]) {
   for move in moves { expect @play(move) is :stands(_) }

@@ -45,7 +45,7 @@ fn shifts(town: Town, start: Chair, parent: Size) -> List<Node> {
   var found: List<Node> = [Node { chair: start, parent, moves: [] }], index = 0
   while index < found.size {
     for direction in Direction.all {
-      node = after(town, found[index], :shift(direction)) else continue
+      node = node_after(town, found[index], :shift(direction)) else continue
       if not found.any(other => other.chair == node.chair) { found.push(node) }
     }
 
@@ -58,21 +58,21 @@ fn shifts(town: Town, start: Chair, parent: Size) -> List<Node> {
 fn after_a_minute(town: Town, from: Node, may_brace: Bool) -> List<Node> {
   var found = List<Node>()
   for move in [Move.lean, Move.hook] {
-    if may_brace and after(town, from, move) is some(braced) { found.push(braced) }
+    if may_brace and node_after(town, from, move) is some(braced) { found.push(braced) }
   }
 
   for leg in Leg.all {
-    up = after(town, from, :lift(leg)) else continue
+    up = node_after(town, from, :lift(leg)) else continue
     for cell in up.chair.footholds(town) {
-      over = after(town, up, :swing(cell)) else panic("a foothold is out of reach")
-      found.push(after(town, over, :place) else panic("a foothold doesn't hold"))
+      over = node_after(town, up, :swing(cell)) else panic("a foothold is out of reach")
+      found.push(node_after(town, over, :place) else panic("a foothold doesn't hold"))
     }
   }
 
   found
 }
 
-fn after(town: Town, from: Node, move: Move) -> Node? {
+fn node_after(town: Town, from: Node, move: Move) -> Node? {
   :stands(chair) = from.chair.attempt(town, move) else return none
   Node { chair, parent: from.parent, moves: from.moves + [move] }
 }

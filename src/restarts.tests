@@ -9,7 +9,12 @@ fn on_a_machine(scene: fn()) {
   scenarios.run(main.main, autostart: false, settings: ["HOME=/home/ann"], scene: scene)
 }
 
-const usual_folder = "/home/ann/.local/state/chair"
+const usual_folder_path: Path = "/home/ann/.local/state/chair"
+const usual_file_path: Path = "{usual_folder_path}/save"
+
+// The same two as text, which is what the simulated machine's own calls take.
+const usual_folder = "{usual_folder_path.display()}"
+const usual_file = "{usual_file_path.display()}"
 
 fn screen_of(run: HostProcess) -> Text {
   var pane = tui.Pane.new(80, 24, 0)
@@ -169,9 +174,9 @@ test "a folder that's in use or damaged is named in one line, and left as it is"
     quit(start_with_help("--save elsewhere"))
     quit(first)
 
-    scenarios.write_file("{usual_folder}/save", "junk")
+    scenarios.write_file(usual_file, "junk")
     expect_refusal("what's saved there is damaged")
-    expect scenarios.read_file("{usual_folder}/save") == "junk"
+    expect scenarios.read_file(usual_file) == "junk"
   })
 }
 
@@ -272,8 +277,6 @@ test "whenever a game is killed or its disk fails, what it showed as saved is ke
   })
 }
 
-const usual_file = "/home/ann/.local/state/chair/save"
-
 fn saved_bytes() -> List<u8> {
   scenarios.read_file_bytes(usual_file) else panic("there's no save")
 }
@@ -360,8 +363,7 @@ test "a backup in the save's place shows at the next key, until it's moved away"
       expect saved_bytes() == backup
     } else {
       _ = press(run, "n")
-      main_host()
-        .run_function(() => io.rename("/home/ann/.local/state/chair/save", "/home/ann/away"))
+      main_host().run_function(() => io.rename(usual_file_path, "/home/ann/away"))
       expect press(run, "v").contains("on pace")
       kill(run)
       expect press(start_with_carry_on("23:01"), " d").contains("Won 0, lost 0")
@@ -377,8 +379,8 @@ test "an older folder in the folder's place shows at the next key, and on quitti
     scenarios.write_file("/home/ann/old/save", older)
     _ = press(run, walk + "n>qq")
     main_host().run_function(() => {
-      io.remove_tree("/home/ann/.local/state/chair")
-      io.rename("/home/ann/old", "/home/ann/.local/state/chair")
+      io.remove_tree(usual_folder_path)
+      io.rename("/home/ann/old", usual_folder_path)
     })
 
     expect_unsaved_box(run)
@@ -389,12 +391,7 @@ test "an older folder in the folder's place shows at the next key, and on quitti
 
 test "a key that moves nothing saves afresh if the save or its folder has gone" with scenarios {
   set_time_limit(300s)
-  gone: Path = if each(true, false) {
-    "/home/ann/.local/state/chair"
-  } else {
-    "/home/ann/.local/state/chair/save"
-  }
-
+  gone = if each(true, false) { usual_folder_path } else { usual_file_path }
   on_a_machine(() => {
     first = start_with_help()
     _ = press(first, walk + "n>qq")

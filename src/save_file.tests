@@ -1,11 +1,6 @@
+import ./fixtures { game_after, play }
 import ./streets
 import ./walks { commands_for, oversleep, walk }
-
-fn after(keys: Str) -> Game {
-  var game = Game.new(App.new(streets.seaside_town()))
-  for command in commands_for(keys) { game.obey(command) }
-  game
-}
 
 fn read_back(file: [u8]) -> Game { read(streets.seaside_town(), file) }
 
@@ -37,7 +32,7 @@ fn Kept.press(edit self, keys: Str) {
 fn Kept.expect_to_read_back(self) {
   restored = read_back(@file)
   expect restored.diary == @game.diary
-  expect restored.app == if @game.app.night.is_over() { after("").app } else { @game.app }
+  expect restored.app == if @game.app.night.is_over() { game_after("").app } else { @game.app }
 }
 
 type Step = obey(Command) | fall_often | walk_late | start_another | save
@@ -45,12 +40,12 @@ type Step = obey(Command) | fall_often | walk_late | start_another | save
 test "a file reads back as the game that was saved, however seldom it's brought up to date" (
   steps: List<Step>,
 ) {
-  var kept = Kept.new(after(""))
+  var kept = Kept.new(game_after(""))
   for step in steps + [:save] {
     match step {
       :obey(command) => kept.game.obey(command)
-      :fall_often => for command in commands_for("q ".repeat(16)) { kept.game.obey(command) }
-      :walk_late => for command in commands_for(oversleep + "k") { kept.game.obey(command) }
+      :fall_often => play(edit kept.game, "q ".repeat(16))
+      :walk_late => play(edit kept.game, oversleep + "k")
       :start_another => kept.game.start_another()
       :save => {
         kept.catch_up()
@@ -62,7 +57,7 @@ test "a file reads back as the game that was saved, however seldom it's brought 
 
 test "a file reads back all along a walk, and then holds the best night" {
   set_time_limit(300s)
-  var kept = Kept.new(after(""))
+  var kept = Kept.new(game_after(""))
   for keys in walk.bytes.chunks(41) {
     kept.press(keys.utf8_lossy())
     kept.expect_to_read_back()
@@ -72,7 +67,7 @@ test "a file reads back all along a walk, and then holds the best night" {
 }
 
 test "each command is saved by adding one entry" {
-  var kept = Kept.new(after(">qq"))
+  var kept = Kept.new(game_after(">qq"))
   before = copy kept.file
   kept.press("er ^v<>zqzwzazsz")
   expect kept.file.starts_with(before)
@@ -81,7 +76,7 @@ test "each command is saved by adding one entry" {
 }
 
 test "a late walk reads back after each key, and its keys after the first are entries" {
-  var kept = Kept.new(after(""))
+  var kept = Kept.new(game_after(""))
   kept.press(oversleep + "k")
   before = copy kept.file
   for key in " >qqz".chars {
@@ -93,7 +88,7 @@ test "a late walk reads back after each key, and its keys after the first are en
 }
 
 test "a change to any bit is damage" {
-  var kept = Kept.new(after(">qq"))
+  var kept = Kept.new(game_after(">qq"))
   kept.press("z<q")
   for at in 0..kept.file.size {
     for bit in 0..8 {
@@ -105,16 +100,16 @@ test "a change to any bit is damage" {
 }
 
 test "a page that's cut short is damage, and so is junk" {
-  (file, _) = write(after(">qq"))
+  (file, _) = write(game_after(">qq"))
   for size in 0..file.size { expect read_back(file[..size]) fails :damaged }
   expect read_back("junk") fails :damaged
   expect read_back(concat([file, "junk"])) fails :damaged
 }
 
 test "an entry that's cut short is a key that wasn't saved" {
-  var kept = Kept.new(after(""))
+  var kept = Kept.new(game_after(""))
   kept.press(">qq")
-  expect read_back(kept.file[..kept.file.size - each(1..entry_size)]).app == after(">q").app
+  expect read_back(kept.file[..kept.file.size - each(1..entry_size)]).app == game_after(">q").app
 }
 
 // Returns a file that isn't damaged, whatever it says.
@@ -124,19 +119,18 @@ fn forged(page: Page) -> List<u8> {
 }
 
 test "a night or a diary that the rules couldn't have produced is refused" {
-  lost_night = "q ".repeat(31) + "q"
   cases: List<(Size, Text?, Text)> = [
-    (0, none, "q>"),              // A fallen chair moves.
-    (0, none, lost_night + " "),  // The night goes on after opening time.
-    (0, none, lost_night),        // It ended, and wasn't counted.
+    (0, none, "q>"),             // A fallen chair moves.
+    (0, none, oversleep + " "),  // The night goes on after opening time.
+    (0, none, oversleep),        // It ended, and wasn't counted.
     (0, none, walk),
-    (0, none, lost_night + "k"),  // It went on, and wasn't counted.
+    (0, none, oversleep + "k"),  // It went on, and wasn't counted.
     (0, none, ">k"),
-    (1, lost_night + "k " + walk, ""),
+    (1, oversleep + "k " + walk, ""),
     (1, none, ""),  // There's a win, and no best night.
     (0, walk, ""),
     (1, walk[..walk.size - 1], ""),  // The best night wasn't won.
-    (1, lost_night, ""),
+    (1, oversleep, ""),
     (1, walk + "<", ""),
   ]
   (won, best, tonight) = each(cases)

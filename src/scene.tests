@@ -1,17 +1,11 @@
 import extra/tui
 import server/scenarios
 import ./app { Command }
+import ./fixtures { after }
 import ./grid { Direction }
 import ./main
-import ./streets
 import ./town { Ground }
 import ./walks { commands_for, walk, with_arrows }
-
-fn after(commands: [Command]) -> App {
-  var state = App.new(streets.seaside_town())
-  for command in commands { state.obey(command) }
-  state
-}
 
 fn frame_after(commands: [Command], size: (Int, Int) = (54, 19)) -> Frame {
   var frame = Frame.new(size)

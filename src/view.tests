@@ -1,20 +1,17 @@
 // A Session runs the view with no terminal.
 import random
 import ./chair { Move }
+import ./fixtures { game_after, quay }
 import ./grid { Direction, Point }
 import ./planner
 import ./pose { Leg, Pose }
 import ./streets
-import ./town { Street, Town }
 import ./walks { oversleep, walk, with_arrows }
 
 type Player { state: State, session: ui.Session, is_saved: Bool = true }
 
 fn Player.new(size: (Int, Int) = (80, 24)) -> Player {
-  Player {
-    state: State { game: Game.new(App.new(streets.seaside_town())), dialog: none },
-    session: ui.Session.new(size),
-  }
+  Player { state: State { game: game_after(""), dialog: none }, session: ui.Session.new(size) }
 }
 
 // Types some keys, and returns the screen.
@@ -181,10 +178,7 @@ test "a screen of any size can be drawn" (columns: u8, rows: u8) {
 }
 
 test "the game opens with how to play, which fits the screen and takes no moves" {
-  var player = Player {
-    state: State.new(Game.new(App.new(streets.seaside_town()))),
-    session: ui.Session.new((80, 24)),
-  }
+  var player = Player { state: State.new(game_after("")), session: ui.Session.new((80, 24)) }
 
   screen = player.press("q")
   expect screen.contains("The cafe has closed") and screen.contains("Press Space to play")
@@ -205,7 +199,7 @@ test "Esc asks before it quits" {
 
 test "opening time ends the night, and N starts another" {
   var player = Player.new()
-  screen = player.press("q ".repeat(32))
+  screen = player.press(oversleep + " ")
   expect screen.contains("still hasn't seen") and screen.contains("32 times")
   expect player.press("n").contains("23:00") and player.state.game.app.night.falls == 0
 }
@@ -387,12 +381,6 @@ test "a chair that saw the sea and didn't get back has lost, and Esc then quits"
   expect player.session.has_quit()
 }
 
-// The first 140 keys of the walk in test/run.stet, which end among the cobbles, and its first 152.
-const to_the_square = ">a^^>>a^s>sww^a^^<aqvq>^e>a^a>wws^sqq>>a^a>wvwqvqss>a^a>>wvws^sqvq>a^a"
-  + ">>wwa^as^sqvq>>>aas^swwqvq>>>s^>saawwqq>>>q>qwws^^sa^a>>ww>ssavvaqvq>>"
-
-const into_the_square = to_the_square + "wvw>ssaaq^>q"
-
 // The two rows under the map, as one line.
 fn read_message(screen: Str) -> Text {
   screen.lines()[21..23].map(line => line.trim()).join(" ").trim()
@@ -402,7 +390,7 @@ const nowhere_to_stand = "This foot has nowhere safe to stand. Z puts it back, a
 
 test "a foot with nowhere to stand says so wherever it's aimed, and Z puts it back for free" {
   var player = Player.new()
-  screen = player.press(with_arrows(into_the_square + "ssvw"))
+  screen = player.press(with_arrows(walk[..152] + "ssvw"))
   expect screen.contains("23:44") and read_card(screen, :north_east).verdict == "TIPS"
   expect read_message(screen) == nowhere_to_stand
   expect read_message(player.press(arrow(:west))) == nowhere_to_stand
@@ -411,7 +399,7 @@ test "a foot with nowhere to stand says so wherever it's aimed, and Z puts it ba
 
 test "placing a foot with nowhere to stand is still a fall, and the warning then comes back" {
   var player = Player.new()
-  screen = player.press(with_arrows(into_the_square + "ssvww"))
+  screen = player.press(with_arrows(walk[..152] + "ssvww"))
   expect screen.contains("Over it goes!") and screen.contains("23:59")
   expect read_message(player.press(" ")) == nowhere_to_stand
   expect player.state.game.app.shown_pose().lifted == some(:north_east)
@@ -420,7 +408,7 @@ test "placing a foot with nowhere to stand is still a fall, and the warning then
 test "a foot that's over its only safe foothold isn't offered another" {
   only = "The foot is over a cobble, its only safe foothold. W places it, and Z puts it back."
   var player = Player.new()
-  screen = player.press(with_arrows(to_the_square + "vw"))
+  screen = player.press(with_arrows(walk[..140] + "vw"))
   expect read_card(screen, :north_east).verdict == "holds" and read_message(screen) == only
 
   aside = player.press(arrow(:west))
@@ -561,9 +549,7 @@ fn promised_minute(help: Str) -> Size {
 }
 
 test "a walk wins just when it gets back in the time that the help gives" {
-  // The sea is one step from the table here.
-  plan = ".......\n.......\n.....w.\n...T...\n.......\n.......\n.......\n0000000"
-  var player = Player.resuming(App.new(Town.new([Street { name: "Quay", plan }])))
+  var player = Player.resuming(App.new(quay()))
   promised = promised_minute(player.press("?"))
   finish = each(promised - 2..=promised + 2)
 
@@ -669,7 +655,7 @@ test "the diary loses a stamp that Z takes back" {
 
 test "D opens the diary in play or from the ending, and nothing moves until it's closed" {
   var player = Player.new()
-  before = player.press(with_arrows(each(">qq", ">q", "q", "q ".repeat(32))))
+  before = player.press(with_arrows(each(">qq", ">q", "q", oversleep + " ")))
   expect player.press(each("d", "D")).contains("No best night yet")
   expect player.press(with_arrows("qwz<ng")).contains("No best night yet")
   expect player.press(each(" ", "\x1b", "d", "D")) == before and not player.session.has_quit()
@@ -705,7 +691,7 @@ test "the key line, the help and the ending mention D in full" {
   expect Player.new()
     .press("?")
     .contains("D      open the diary, with tonight's times and the ones to beat")
-  expect Player.new().press("q ".repeat(32)).contains("Esc quits. D opens the diary.")
+  expect Player.new().press(oversleep + " ").contains("Esc quits. D opens the diary.")
 }
 
 // Starts the screen again on the same game, as the program does with one that was saved.
