@@ -1,97 +1,17 @@
-// A Session runs the view with no terminal.
 import random
 import ./chair { Move }
 import ./fixtures { game_after, quay }
 import ./grid { Direction, Point }
 import ./planner
+import ./player { Player, arrow, letter_of, read_card, read_ending, read_message }
 import ./pose { Leg, Pose }
 import ./streets
-import ./walks { oversleep, walk, with_arrows }
+import ./walks { commands_for, oversleep, walk, with_arrows }
 
-type Player { state: State, session: ui.Session, is_saved: Bool = true }
+// player.tests needs these two, since only this module can make a State or change its game.
+pub fn in_play(take game: Game) -> State { State { game, dialog: none } }
 
-fn Player.new(size: (Int, Int) = (80, 24)) -> Player {
-  Player { state: State { game: game_after(""), dialog: none }, session: ui.Session.new(size) }
-}
-
-// Types some keys, and returns the screen.
-fn Player.press(edit self, keys: Str) -> Text {
-  @session.send_keys(keys)
-  @frame().text()
-}
-
-fn Player.frame(edit self) -> Frame {
-  @session.render((edit provider) => with ui.View = edit provider {
-    show(edit @state, @is_saved, :ansi256)
-  })
-}
-
-table arrow(direction: Direction) -> Str {
-  :north => "\x1b[A"
-  :south => "\x1b[B"
-  :east  => "\x1b[C"
-  :west  => "\x1b[D"
-}
-
-// Returns the arrows that take the lifted foot to a cell, around whatever is out of reach or solid.
-fn Player.arrows_to(self, leg: Leg, goal: Point) -> Text {
-  var found: List<(Point, Text)> = [(@state.game.app.night.chair.pose.foot(leg).cell, "")]
-  var index = 0
-  loop {
-    (cell, keys) = copy found[index]
-    if cell == goal { return keys }
-    for direction in Direction.all {
-      next = cell.plus(direction.step)
-      if @state.game.app.night.forecast(:swing(next)) is :stands(_)
-          and not found.any(((seen, _)) => seen == next) {
-        found.push((next, keys + arrow(direction)))
-      }
-    }
-
-    index += 1
-  }
-}
-
-fn Player.keys_for(self, move: Move) -> Text {
-  match (move, @state.game.app.night.chair.pose.lifted) {
-    (:lift(leg), _) | (:place, some(leg)) => "{scene.key_of(leg).lower_ascii()}"
-    (:swing(cell), some(leg)) => @arrows_to(leg, cell)
-    (:shift(direction), _) => arrow(direction)
-    (:lean, _) => "e"
-    (:hook, _) => "r"
-    else => panic("no leg is up")
-  }
-}
-
-// What a leg's card says. `cat_now` and `cat_next` are the cells that have the o and the @.
-data Card {
-  title: Text,
-  verdict: Text,
-  cat_now: Point?,
-  cat_next: Point?,
-  slide: Text,
-  advice: Text,
-}
-
-fn read_card(screen: Str, leg: Leg) -> Card {
-  (left, top) = (if leg.corner.x < 0 { 54 } else { 67 }, if leg.corner.y < 0 { 2 } else { 9 })
-  rows = screen.lines()[top..top + 7].map(line => copy line.char_list()[left + 1..left + 12])
-  Card {
-    title: words_in(rows[0]),
-    verdict: words_in(rows[1]),
-    cat_now: cell_marked(rows, 'o'),
-    cat_next: cell_marked(rows, '@'),
-    slide: words_in(rows[5]),
-    advice: words_in(rows[6]),
-  }
-}
-
-fn words_in(row: [Char]) -> Text { row.map(char => "{char}").join("").replace("─", "").trim() }
-
-fn cell_marked(rows: [List<Char>], mark: Char) -> Point? {
-  Point { x: 0, y: 0 }.square_around(1)
-    .first_where(cell => rows[3 + cell.y][5 + 2 * cell.x] == mark)
-}
+pub fn obey(edit state: State, command: Command) { state.game.obey(command) }
 
 // Presses each leg's key in a copy of the game, and compares what happens with what the screen
 // said.
@@ -100,7 +20,7 @@ fn expect_no_surprises(app: App, screen: Str) {
   for leg in Leg.all {
     card = read_card(screen, leg)
     action = if app.shown_pose().lifted == some(leg) { "place" } else { "lift" }
-    expect card.title == "{["Q", "W", "A", "S"][Int(leg)]} {action}"
+    expect card.title == "{letter_of(leg)} {action}"
 
     var next = copy app
     next.obey(:leg(leg))
@@ -120,26 +40,22 @@ fn expect_no_surprises(app: App, screen: Str) {
 test "a whole night can be played by keys, and the cards are right all the way" {
   set_time_limit(300s)
   var player = Player.new(), screen = player.press(""), has_said_sea = false
-  for move in planner.plan_night(player.state.game.app.night.town) {
-    expect_no_surprises(player.state.game.app, screen)
+  for move in planner.plan_night(player.night().town) {
+    expect_no_surprises(player.app(), screen)
     screen = player.press(player.keys_for(move))
     if screen.contains("The sea!") { has_said_sea = true }
   }
 
-  expect has_said_sea
-    and player.state.game.app.night.phase() == :home
-    and player.state.game.app.night.falls == 0
+  expect has_said_sea and player.night().phase() == :home and player.night().falls == 0
   expect screen.contains("Back under the table at 02:") and screen.contains("never woke")
   expect not screen.contains("Nearly there")
 }
 
 test "the cards are right after any commands" (commands: List<Command>) {
   var player = Player.new()
-  for command in commands + [:get_up] { player.state.game.obey(command) }
+  for command in commands + [:get_up] { player.obey(command) }
   screen = player.press("")
-  if not player.state.game.app.night.is_over() {
-    expect_no_surprises(player.state.game.app, screen)
-  }
+  if not player.night().is_over() { expect_no_surprises(player.app(), screen) }
 }
 
 test "the first screen has the clock, the street and what to do" {
@@ -169,8 +85,7 @@ test "every street's advice fits under the map" {
 
 test "no leg moves while the terminal is too small to show its card" {
   var player = Player.new(each((79, 24), (80, 23)))
-  expect player.press("q").contains("needs a terminal of 80 by 24")
-    and player.state.game.app.night.falls == 0
+  expect player.press("q").contains("needs a terminal of 80 by 24") and player.night().falls == 0
 }
 
 test "a screen of any size can be drawn" (columns: u8, rows: u8) {
@@ -178,30 +93,29 @@ test "a screen of any size can be drawn" (columns: u8, rows: u8) {
 }
 
 test "the game opens with how to play, which fits the screen and takes no moves" {
-  var player = Player { state: State.new(game_after("")), session: ui.Session.new((80, 24)) }
-
+  var player = Player.starting(game_after(""))
   screen = player.press("q")
   expect screen.contains("The cafe has closed") and screen.contains("Press Space to play")
-  expect player.state.game.app.night.falls == 0
+  expect player.night().falls == 0
   expect not player.press(" ").contains("The cafe has closed")
   expect player.press("?").contains("The cafe has closed")
 }
 
 test "Esc asks before it quits" {
   var player = Player.new()
-  expect player.press("\x1b").contains("Stop for now?") and not player.session.has_quit()
+  expect player.press("\x1b").contains("Stop for now?") and not player.has_quit()
   expect not player.press("n").contains("Stop for now?")
   _ = player.press("y\x1b")
-  expect not player.session.has_quit()
+  expect not player.has_quit()
   _ = player.press("y")
-  expect player.session.has_quit()
+  expect player.has_quit()
 }
 
 test "opening time ends the night, and N starts another" {
   var player = Player.new()
   screen = player.press(oversleep + " ")
   expect screen.contains("still hasn't seen") and screen.contains("32 times")
-  expect player.press("n").contains("23:00") and player.state.game.app.night.falls == 0
+  expect player.press("n").contains("23:00") and player.night().falls == 0
 }
 
 fn expect_whole_chair_in_view(app: App, screen: Str) {
@@ -212,7 +126,7 @@ fn expect_whole_chair_in_view(app: App, screen: Str) {
   // Only the lifted foot can hide another, and only the weight can cover a foot's letter.
   for leg in Leg.all {
     cell = pose.foot(leg).cell
-    letter = if pose.weight() == cell.times(2) { "◆" } else { "{scene.key_of(leg)}" }
+    letter = if pose.weight() == cell.times(2) { "◆" } else { letter_of(leg) }
     if pose.lifted == some(leg) {
       expect screen.contains("<{letter}>")
     } else if not (pose.lifted is some(lifted) and pose.foot(lifted).cell == cell) {
@@ -224,21 +138,21 @@ fn expect_whole_chair_in_view(app: App, screen: Str) {
 // Generated commands seldom leave the terrace, so this strays from points all along a real walk.
 test "wherever the player strays, the cards are right and the chair is in view" {
   set_time_limit(300s)
-  commands = letters.map(((_, command)) => command) + other_keys.map(((_, command)) => command)
+  commands = commands_for("qwaserz^v<>z ")
   var guide = Player.new(), rng = random.new(1), tipping_places = 0
-  for index, move in planner.plan_night(guide.state.game.app.night.town) {
+  for index, move in planner.plan_night(guide.night().town) {
     if index % 8 == 0 {
-      var player = Player.resuming(guide.state.game.app)
+      var player = Player.resuming(guide.app())
       for _ in 0..30 {
-        player.state.game.obey(commands[rng.below(commands.size)])
-        player.state.game.obey(:get_up)
-        if player.state.game.app.night.is_over() { break }
+        player.obey(commands[rng.below(commands.size)])
+        player.obey(:get_up)
+        if player.night().is_over() { break }
 
         screen = player.press("")
-        expect_no_surprises(player.state.game.app, screen)
-        for leg in Leg.all { _ = follow_advice(player.state.game.app, screen, leg) }
-        expect_whole_chair_in_view(player.state.game.app, screen)
-        if player.state.game.app.night.forecast(:place) is :tips(_) { tipping_places += 1 }
+        expect_no_surprises(player.app(), screen)
+        for leg in Leg.all { _ = follow_advice(player.app(), screen, leg) }
+        expect_whole_chair_in_view(player.app(), screen)
+        if player.night().forecast(:place) is :tips(_) { tipping_places += 1 }
       }
     }
 
@@ -246,10 +160,6 @@ test "wherever the player strays, the cards are right and the chair is in view" 
   }
 
   expect tipping_places > 0
-}
-
-fn Player.resuming(take app: App) -> Player {
-  Player { state: State { game: Game.new(app), dialog: none }, session: ui.Session.new((80, 24)) }
 }
 
 table key_named(name: Char) -> Str {
@@ -279,15 +189,13 @@ fn follow_advice(app: App, screen: Str, leg: Leg) -> List<Text> {
   adjusted = player.press(names.trim_suffix("…").char_list().map(name => key_named(name)).join(""))
 
   // A shift went under the table.
-  if player.state.game.app.night.phase() is :home { return followed }
-  if names.ends_with("…") {
-    return followed + follow_advice(player.state.game.app, adjusted, leg)
-  }
+  if player.night().phase() is :home { return followed }
+  if names.ends_with("…") { return followed + follow_advice(player.app(), adjusted, leg) }
 
   expect read_card(adjusted, leg).verdict == "holds"
   _ = player.press(card.title[..1])
-  expect player.state.game.app.night.chair.pose.lifted == some(leg)
-  expect player.state.game.app.night.falls == app.night.falls
+  expect player.night().chair.pose.lifted == some(leg)
+  expect player.night().falls == app.night.falls
   followed
 }
 
@@ -300,10 +208,8 @@ fn can_be_freed(app: App, leg: Leg) -> Bool {
 test "all along a walk, the keys that a card suggests make its leg hold" {
   set_time_limit(300s)
   var player = Player.new(), screen = player.press(""), followed = List<Text>()
-  for move in planner.plan_night(player.state.game.app.night.town) {
-    for leg in Leg.all {
-      followed.append(follow_advice(player.state.game.app, screen, leg))
-    }
+  for move in planner.plan_night(player.night().town) {
+    for leg in Leg.all { followed.append(follow_advice(player.app(), screen, leg)) }
 
     screen = player.press(player.keys_for(move))
   }
@@ -339,32 +245,18 @@ test "a suggestion that's too long for its card says so, and the card then shows
   for move in moves { _ = player.press(player.keys_for(move)) }
 
   screen = player.press("")
-  expect follow_advice(player.state.game.app, screen, :north_east) == ["try ↑←←…", "try E↓"]
-}
-
-// Plays by keys as far as the surf. Returns the pose before each lift.
-fn Player.walk_to_the_sea(edit self) -> List<Pose> {
-  outing = @state.game.app.night
-  way = planner.plan_walk(outing.town, outing.chair, :surf) else panic("there's no way to the sea")
-  var poses = List<Pose>()
-  for move in way.moves {
-    if move is :lift(_) { poses.push(@state.game.app.shown_pose()) }
-    _ = @press(@keys_for(move))
-  }
-
-  poses
+  expect follow_advice(player.app(), screen, :north_east) == ["try ↑←←…", "try E↓"]
 }
 
 test "Z retraces a whole walk from the sea, a step at a time, and the clock stays" {
   set_time_limit(300s)
   var player = Player.new()
   poses = player.walk_to_the_sea()
-  clock = "{time_after(player.state.game.app.night.minutes)}  opens at"
+  clock = "{time_after(player.night().minutes)}  opens at"
   for pose in reverse poses {
     screen = player.press("z")
     expect screen.contains("takes back a step") and screen.contains(clock)
-    expect player.state.game.app.shown_pose() == pose
-      and not player.state.game.app.night.has_seen_sea
+    expect player.app().shown_pose() == pose and not player.night().has_seen_sea
     expect Leg.all.any(leg => read_card(screen, leg).verdict == "holds")
   }
 
@@ -378,12 +270,7 @@ test "a chair that saw the sea and didn't get back has lost, and Esc then quits"
   screen = player.press("qq ".repeat(night_minutes))  // Each of these is a step or a fall.
   expect screen.contains("one chair short") and not screen.contains("Back under the table")
   _ = player.press("\x1b")
-  expect player.session.has_quit()
-}
-
-// The two rows under the map, as one line.
-fn read_message(screen: Str) -> Text {
-  screen.lines()[21..23].map(line => line.trim()).join(" ").trim()
+  expect player.has_quit()
 }
 
 const nowhere_to_stand = "This foot has nowhere safe to stand. Z puts it back, and takes no time."
@@ -394,7 +281,7 @@ test "a foot with nowhere to stand says so wherever it's aimed, and Z puts it ba
   expect screen.contains("23:44") and read_card(screen, :north_east).verdict == "TIPS"
   expect read_message(screen) == nowhere_to_stand
   expect read_message(player.press(arrow(:west))) == nowhere_to_stand
-  expect player.press("z").contains("23:44") and player.state.game.app.shown_pose().lifted is none
+  expect player.press("z").contains("23:44") and player.app().shown_pose().lifted is none
 }
 
 test "placing a foot with nowhere to stand is still a fall, and the warning then comes back" {
@@ -402,7 +289,7 @@ test "placing a foot with nowhere to stand is still a fall, and the warning then
   screen = player.press(with_arrows(walk[..152] + "ssvww"))
   expect screen.contains("Over it goes!") and screen.contains("23:59")
   expect read_message(player.press(" ")) == nowhere_to_stand
-  expect player.state.game.app.shown_pose().lifted == some(:north_east)
+  expect player.app().shown_pose().lifted == some(:north_east)
 }
 
 test "a foot that's over its only safe foothold isn't offered another" {
@@ -456,7 +343,7 @@ fn expect_true_offers(app: App, leg: Leg) -> Size {
     expect text.contains("another ○") == (others > 0)
     expect text.contains("its only safe foothold") == (is_safe[index] and others == 0)
     expect text.contains("nowhere safe") == (safe_count == 0)
-    expect text.contains("{scene.key_of(leg)} places it") == (safe_count > 0)
+    expect text.contains("{letter_of(leg)} places it") == (safe_count > 0)
     expect tone == if safe_count == 0 { :worried } else { :calm }
   }
 
@@ -467,9 +354,9 @@ fn expect_true_offers(app: App, leg: Leg) -> Size {
 test "all along a walk, the message offers a lifted foot just the footholds that it has" {
   set_time_limit(300s)
   var guide = Player.new(), safe_counts = List<Size>()
-  for move in planner.plan_night(guide.state.game.app.night.town) {
+  for move in planner.plan_night(guide.night().town) {
     if move is :lift(_) {
-      for stance in after_any_arrows(guide.state.game.app) {
+      for stance in after_any_arrows(guide.app()) {
         for leg in Leg.all {
           var app = copy stance
           app.obey(:leg(leg))
@@ -494,7 +381,7 @@ test "Ctrl-H takes back a step as Backspace does, and a plain H does nothing" {
   screen = player.press("\x08")
   expect read_message(screen) == "The chair takes back a step. The clock doesn't."
   expect screen.contains("23:01")
-  expect player.state.game.app.shown_pose().feet == Player.new().state.game.app.shown_pose().feet
+  expect player.app().shown_pose().feet == Player.new().app().shown_pose().feet
 }
 
 // README.md's table of keys, by what a terminal may send for each.
@@ -523,11 +410,10 @@ test "each key gives its command however a terminal sends it, and no other byte 
   _ = player.press(with_arrows(each(">qq", ">q", "q")))
 
   bytes = each(keys)
-  var expected = copy player.state.game.app
+  var expected = copy player.app()
   if command_for(bytes) is some(command) { expected.obey(command) }
   _ = player.press(bytes)
-  expect player.state.game.app.notice == expected.notice
-    and player.state.game.app.night == expected.night
+  expect player.app().notice == expected.notice and player.night() == expected.night
 }
 
 test "the help says to be back before 07:00, and all of it fits" {
@@ -556,18 +442,12 @@ test "a walk wins just when it gets back in the time that the help gives" {
   // Falls, and steps that are taken back, use up all but the last minute.
   (falls, steps) = ((finish - 1) / 15, (finish - 1) % 15)
   _ = player.press(with_arrows(" {"q ".repeat(falls)}<{"wwz".repeat(steps)}w"))
-  if not player.state.game.app.night.is_over() {
+  if not player.night().is_over() {
     _ = player.press(player.keys_for(:swing(Point { x: 5, y: 2 })) + with_arrows("w>"))
-    expect player.state.game.app.night.minutes == finish
+    expect player.night().minutes == finish
   }
 
   expect player.press("").contains("Back under the table at") == (finish <= promised)
-}
-
-// Types some keys, with ^, v, < and > for the arrows, and returns the header from the street on.
-fn Player.header_after(edit self, keys: Str) -> Text {
-  header = @press(with_arrows(keys)).lines()[0].trim_prefix("A Chair Steps Out")
-  header.words().list().join(" ").trim_suffix(" opens at 07:00")
 }
 
 test "the pace changes as a landmark is stamped, and as Z takes the stamp back" {
@@ -599,8 +479,7 @@ test "only a pace that's behind is in the warning color" {
   (keys, pace) = each(("", "on pace"), (walk[..52], "6 min ahead"), ("q q ", "10 min behind"))
   var player = Player.new()
   _ = player.press(with_arrows(keys))
-  run = player.frame().runs()[0].first_where(run => run.text.contains(pace)) else panic("no pace")
-  expect (run.style.color == :red) == pace.ends_with("behind")
+  expect (player.header_style(pace).color == :red) == pace.ends_with("behind")
 }
 
 test "the best night's walk is on pace after every key but the last" {
@@ -612,16 +491,6 @@ test "the best night's walk is on pace after every key but the last" {
   }
 
   expect player.header_after(walk[walk.size - 1..]) == "The Cafe Terrace 02:20"
-}
-
-// Opens the diary and closes it again. Returns its lines that aren't blank, with single spaces.
-fn Player.read_diary(edit self) -> List<Text> {
-  rows = @press("d").lines().map(line => line.char_list())
-  _ = @press("d")
-  rows
-    .filter(row => row.size > 64 and row[15] == '│' and row[64] == '│')
-    .map(row => words_in(row[16..64]).words().list().join(" "))
-    .filter(line => not line.is_empty())
 }
 
 test "the diary has a row for each landmark, with its target and any stamp" {
@@ -658,7 +527,7 @@ test "D opens the diary in play or from the ending, and nothing moves until it's
   before = player.press(with_arrows(each(">qq", ">q", "q", oversleep + " ")))
   expect player.press(each("d", "D")).contains("No best night yet")
   expect player.press(with_arrows("qwz<ng")).contains("No best night yet")
-  expect player.press(each(" ", "\x1b", "d", "D")) == before and not player.session.has_quit()
+  expect player.press(each(" ", "\x1b", "d", "D")) == before and not player.has_quit()
 }
 
 const best_yet = "That's your best night yet."
@@ -694,12 +563,6 @@ test "the key line, the help and the ending mention D in full" {
   expect Player.new().press(oversleep + " ").contains("Esc quits. D opens the diary.")
 }
 
-// Starts the screen again on the same game, as the program does with one that was saved.
-fn Player.restart(edit self) -> Text {
-  self = Player { state: State.new(copy @state.game), session: ui.Session.new((80, 24)) }
-  @press("")
-}
-
 test "a night that differs from a new one starts with Carry on?, and Space shows it as it was" {
   (keys, line) = each(
     (">", "The Cafe Terrace, 23:00, on the way to the sea."),
@@ -728,7 +591,7 @@ test "Esc quits from Carry on?, and keeps the night" {
   _ = player.press(with_arrows(">qq"))
   _ = player.restart()
   _ = player.press("\x1b")
-  expect player.session.has_quit() and player.state.game.app.night.minutes == 1
+  expect player.has_quit() and player.night().minutes == 1
 }
 
 test "G gives up from either box, which is a loss if any time had passed" {
@@ -748,15 +611,6 @@ test "the header and Esc's box say whether the walk is saved" {
   expect player.press("").contains("The walk isn't saved.")
   expect player.header_after("n>qq") == "The Cafe Terrace not saved 23:01"
   expect player.header_after("qq ".repeat(night_minutes)).contains("not saved 07:")
-}
-
-// Returns what an ending's box says, from its title on and with single spaces, or "" if none shows.
-fn read_ending(screen: Str) -> Text {
-  rows = screen.lines().map(line => line.char_list())
-  rows
-    .filter(row => row.size > 69 and (row[10], row[69]) is ('╭', '╮') | ('│', '│'))
-    .flat_map(row => words_in(row[11..69]).words().map(word => "{word}"))
-    .join(" ")
 }
 
 const ending_keys = "N starts another night. Esc quits. D opens the diary."
@@ -794,7 +648,7 @@ test "a whole walk after opening time is stamped, and ends with Home late" {
 }
 
 // Loses some time at the table, and then takes the walk as far as the key that strikes 07:00.
-fn Player.caught_out(delay: Str, keys: Size) -> Player {
+fn caught_out(delay: Str, keys: Size) -> Player {
   var player = Player.new()
   expect read_ending(player.press(with_arrows(delay + walk[..keys - 1]))) == ""
   expect player.header_after(walk[keys - 1..keys]) == "The Cafe Terrace 07:00"
@@ -808,19 +662,19 @@ test "a chair that's caught on the terrace walks home, and learns how late it wa
     ("{"q ".repeat(18)}>{"qqz".repeat(11)}<", 731, "07:01, 1 minute after opening."),
     ("{"q ".repeat(18)}>{"qqz".repeat(10)}<", 737, "07:00, 0 minutes after opening."),
   )
-  var player = Player.caught_out(delay, keys)
+  var player = caught_out(delay, keys)
   screen = player.press(with_arrows("k" + walk[keys..]))
   expect read_ending(screen).starts_with("Home late Back under the table at {line}")
   expect player.read_diary()[0] == "Won 0, lost 1"
   _ = player.press("\x1b")
-  expect player.session.has_quit()
+  expect player.has_quit()
 }
 
 test "after K, Z takes back a step from before 07:00" {
-  var player = Player.caught_out("q ".repeat(19), 712), on_time = Player.new()
+  var player = caught_out("q ".repeat(19), 712), on_time = Player.new()
   _ = on_time.press(with_arrows(walk[..710]))
   expect player.header_after("kz") == "The Cafe Terrace late 07:00"
-  expect player.state.game.app.shown_pose() == on_time.state.game.app.shown_pose()
+  expect player.app().shown_pose() == on_time.app().shown_pose()
   expect read_ending(player.press("")) == ""
 }
 
@@ -853,8 +707,7 @@ test "a win doesn't offer K" {
 test "late is in the warning color, and gives way to not saved" {
   var player = Player.new()
   _ = player.press(oversleep + "k")
-  run = player.frame().runs()[0].first_where(run => run.text.contains("late")) else panic("no late")
-  expect run.style == style_for(:worried)
+  expect player.header_style("late") == Style { color: :red, bold: true }
   player.is_saved = false
   expect player.header_after("") == "The Cafe Terrace not saved 07:00"
 }
@@ -864,15 +717,14 @@ test "below the header, a late walk and its detours look just as they do before 
   var late = Player.new(), on_time = Player.new(), rng = random.new(1)
   _ = late.press(oversleep + "k ")
   for part in walk.bytes.chunks(41) {
-    var late_stray = Player { state: late.state, session: ui.Session.new((80, 24)) }
-    var stray = Player { state: on_time.state, session: ui.Session.new((80, 24)) }
+    var late_stray = late.fork(), stray = on_time.fork()
     for _ in 0..30 {
       key = with_arrows("{Char("qwas^v<>erz "[rng.below(12)])}")
       (late_screen, screen) = (late_stray.press(key), stray.press(key))
-      if stray.state.game.app.night.is_over() { break }
+      if stray.night().is_over() { break }
 
       expect late_screen.lines()[1..] == screen.lines()[1..]
-      expect late_stray.state.game.app.night.minutes == stray.state.game.app.night.minutes + 480
+      expect late_stray.night().minutes == stray.night().minutes + 480
     }
 
     keys = with_arrows(part.utf8_lossy())
