@@ -1,11 +1,11 @@
 import random
-import ./chair { Move }
-import ./fixtures { game_after, quay }
-import ./grid { Direction, Point }
+import ./cards { expect_no_surprises }
+import ./fixtures { after, game_after, quay }
+import ./grid { Point }
+import ./hints { follow_advice }
 import ./planner
 import ./player { Player, arrow, letter_of, read_card, read_ending, read_message }
-import ./pose { Leg, Pose }
-import ./streets
+import ./pose { Leg }
 import ./walks { commands_for, oversleep, walk, with_arrows }
 
 // player.tests needs these two, since only this module can make a State or change its game.
@@ -13,74 +13,10 @@ pub fn in_play(take game: Game) -> State { State { game, dialog: none } }
 
 pub fn obey(edit state: State, command: Command) { state.game.obey(command) }
 
-// Presses each leg's key in a copy of the game, and compares what happens with what the screen
-// said.
-fn expect_no_surprises(app: App, screen: Str) {
-  arrows = [["↖", "↑", "↗"], ["←", "stays", "→"], ["↙", "↓", "↘"]]
-  for leg in Leg.all {
-    card = read_card(screen, leg)
-    action = if app.shown_pose().lifted == some(leg) { "place" } else { "lift" }
-    expect card.title == "{letter_of(leg)} {action}"
-
-    var next = copy app
-    next.obey(:leg(leg))
-    if next.notice is some(:refused(_)) {
-      expect card.verdict is "waits" | "too steep" | "no hold"
-      expect card.cat_next is none and card.slide == ""
-      continue
-    }
-
-    (from, to) = (app.shown_pose().cat.offset(), next.shown_pose().cat.offset())
-    expect card.verdict == if next.has_fallen() { "TIPS" } else { "holds" }
-    expect card.cat_next == some(to) and card.cat_now == if from == to { none } else { some(from) }
-    expect card.slide == "cat {arrows[to.y - from.y + 1][to.x - from.x + 1]}"
-  }
-}
-
-test "a whole night can be played by keys, and the cards are right all the way" {
-  set_time_limit(300s)
-  var player = Player.new(), screen = player.press(""), has_said_sea = false
-  for move in planner.plan_night(player.night().town) {
-    expect_no_surprises(player.app(), screen)
-    screen = player.press(player.keys_for(move))
-    if screen.contains("The sea!") { has_said_sea = true }
-  }
-
-  expect has_said_sea and player.night().phase() == :home and player.night().falls == 0
-  expect screen.contains("Back under the table at 02:") and screen.contains("never woke")
-  expect not screen.contains("Nearly there")
-}
-
-test "the cards are right after any commands" (commands: List<Command>) {
-  var player = Player.new()
-  for command in commands + [:get_up] { player.obey(command) }
-  screen = player.press("")
-  if not player.night().is_over() { expect_no_surprises(player.app(), screen) }
-}
-
 test "the first screen has the clock, the street and what to do" {
   screen = Player.new().press("")
   expect screen.contains("23:00  opens at 07:00") and screen.contains("The Cafe Terrace")
   expect screen.contains("again to place it.") and screen.contains(key_line)
-}
-
-test "a fall is explained, and Space ends it" {
-  var player = Player.new()
-  screen = player.press(each("q", "Q"))
-  expect screen.contains("Over it goes!") and screen.contains("23:15")
-  expect not player.press(" ").contains("Over it goes!")
-}
-
-test "a refusal says why" {
-  expect Player.new().press("e").contains("the seat needs a wall")
-  expect Player.new().press("r").contains("no railing within reach")
-  expect Player.new().press(each("z", "\x7f")).contains("no step to take back")
-}
-
-test "every street's advice fits under the map" {
-  street = each(streets.seaside_town().streets)
-  advice = each(street.advice, street.advice_home)
-  expect not advice.is_empty() and tui.wrap([tui.Run { text: advice }], min_columns).size <= 2
 }
 
 test "no leg moves while the terminal is too small to show its card" {
@@ -162,92 +98,6 @@ test "wherever the player strays, the cards are right and the chair is in view" 
   expect tipping_places > 0
 }
 
-table key_named(name: Char) -> Str {
-  '↑'  => arrow(:north)
-  '↓'  => arrow(:south)
-  '←'  => arrow(:west)
-  '→'  => arrow(:east)
-  'E'  => "e"
-  'R'  => "r"
-  else => panic("a card names a strange key")
-}
-
-// Types the keys that a leg's card suggests, in a copy of the game, and then lifts that leg.
-// Returns what the card suggested.
-fn follow_advice(app: App, screen: Str, leg: Leg) -> List<Text> {
-  card = read_card(screen, leg)
-  if card.verdict != "TIPS" or card.title.ends_with("place") {
-    expect card.advice == ""
-    return []
-  }
-
-  expect (card.advice == "pinned") == not can_be_freed(app, leg)
-  if card.advice == "pinned" { return [card.advice] }
-
-  names = card.advice.strip_prefix("try ") else panic("a card says {card.advice}")
-  var player = Player.resuming(app), followed: List<Text> = [card.advice]
-  adjusted = player.press(names.trim_suffix("…").char_list().map(name => key_named(name)).join(""))
-
-  // A shift went under the table.
-  if player.night().phase() is :home { return followed }
-  if names.ends_with("…") { return followed + follow_advice(player.app(), adjusted, leg) }
-
-  expect read_card(adjusted, leg).verdict == "holds"
-  _ = player.press(card.title[..1])
-  expect player.night().chair.pose.lifted == some(leg)
-  expect player.night().falls == app.night.falls
-  followed
-}
-
-// Tries every stance that shifts and braces lead to.
-fn can_be_freed(app: App, leg: Leg) -> Bool {
-  town = app.night.town
-  planner.adjusted(app.night.chair, town).any(each => each.attempt(town, :lift(leg)) is :stands(_))
-}
-
-test "all along a walk, the keys that a card suggests make its leg hold" {
-  set_time_limit(300s)
-  var player = Player.new(), screen = player.press(""), followed = List<Text>()
-  for move in planner.plan_night(player.night().town) {
-    for leg in Leg.all { followed.append(follow_advice(player.app(), screen, leg)) }
-
-    screen = player.press(player.keys_for(move))
-  }
-
-  for word in ["↑", "↓", "←", "→", "E", "R", "pinned"] {
-    expect followed.any(advice => advice.contains(word))
-  }
-}
-
-test "a suggestion that's too long for its card says so, and the card then shows the rest" {
-  var player = Player.new()
-  moves: List<Move> = [
-    :shift(:north),
-    :lift(:south_east),
-    :swing(Point { x: 4, y: 5 }),
-    :place,
-    :shift(:west),
-    :shift(:south),
-    :lift(:north_east),
-    :swing(Point { x: 5, y: 2 }),
-    :place,
-    :shift(:north),
-    :shift(:west),
-    :lean,
-    :lift(:south_west),
-    :swing(Point { x: 2, y: 4 }),
-    :place,
-    :shift(:north),
-    :shift(:east),
-    :shift(:east),
-    :shift(:south),
-  ]
-  for move in moves { _ = player.press(player.keys_for(move)) }
-
-  screen = player.press("")
-  expect follow_advice(player.app(), screen, :north_east) == ["try ↑←←…", "try E↓"]
-}
-
 test "Z retraces a whole walk from the sea, a step at a time, and the clock stays" {
   set_time_limit(300s)
   var player = Player.new()
@@ -271,106 +121,6 @@ test "a chair that saw the sea and didn't get back has lost, and Esc then quits"
   expect screen.contains("one chair short") and not screen.contains("Back under the table")
   _ = player.press("\x1b")
   expect player.has_quit()
-}
-
-const nowhere_to_stand = "This foot has nowhere safe to stand. Z puts it back, and takes no time."
-
-test "a foot with nowhere to stand says so wherever it's aimed, and Z puts it back for free" {
-  var player = Player.new()
-  screen = player.press(with_arrows(walk[..152] + "ssvw"))
-  expect screen.contains("23:44") and read_card(screen, :north_east).verdict == "TIPS"
-  expect read_message(screen) == nowhere_to_stand
-  expect read_message(player.press(arrow(:west))) == nowhere_to_stand
-  expect player.press("z").contains("23:44") and player.app().shown_pose().lifted is none
-}
-
-test "placing a foot with nowhere to stand is still a fall, and the warning then comes back" {
-  var player = Player.new()
-  screen = player.press(with_arrows(walk[..152] + "ssvww"))
-  expect screen.contains("Over it goes!") and screen.contains("23:59")
-  expect read_message(player.press(" ")) == nowhere_to_stand
-  expect player.app().shown_pose().lifted == some(:north_east)
-}
-
-test "a foot that's over its only safe foothold isn't offered another" {
-  only = "The foot is over a cobble, its only safe foothold. W places it, and Z puts it back."
-  var player = Player.new()
-  screen = player.press(with_arrows(walk[..140] + "vw"))
-  expect read_card(screen, :north_east).verdict == "holds" and read_message(screen) == only
-
-  aside = player.press(arrow(:west))
-  expect aside.lines()[..21].join("").count("○") == 1
-  expect read_message(aside)
-    == "The foot is over a gap. The arrows aim it at another ○, W places it, and Z puts it back."
-  expect read_message(player.press(arrow(:east))) == only
-}
-
-test "a foot with several footholds is offered another" {
-  expect read_message(Player.new().press(with_arrows(">q")))
-    == "The foot is over paving. The arrows aim it at another ○, Q places it, and Z puts it back."
-}
-
-// Returns the game in each pose that the arrows alone lead to. They shift the seat or aim a foot.
-fn after_any_arrows(start: App) -> List<App> {
-  var found: List<App> = [start], index = 0
-  while index < found.size {
-    for direction in Direction.all {
-      var next = copy found[index]
-      next.obey(:arrow(direction))
-      if not found.any(seen => seen.shown_pose() == next.shown_pose()) { found.push(next) }
-    }
-
-    index += 1
-  }
-
-  found
-}
-
-// Aims the lifted foot everywhere and presses its key, in copies of the game, and compares what
-// happens with the message at each aim. Returns how many of the aims were safe.
-fn expect_true_offers(app: App, leg: Leg) -> Size {
-  aims = after_any_arrows(app)
-  is_safe = aims.map(aim => {
-    var placed = copy aim
-    placed.obey(:leg(leg))
-    placed.night.chair.pose.lifted is none
-  })
-
-  safe_count = is_safe.count(safe => safe)
-  for index, aim in aims {
-    (text, tone) = words.message(aim)
-    others = safe_count - if is_safe[index] { 1 } else { 0 }
-    expect text.contains("another ○") == (others > 0)
-    expect text.contains("its only safe foothold") == (is_safe[index] and others == 0)
-    expect text.contains("nowhere safe") == (safe_count == 0)
-    expect text.contains("{letter_of(leg)} places it") == (safe_count > 0)
-    expect tone == if safe_count == 0 { :worried } else { :calm }
-  }
-
-  safe_count
-}
-
-// Few feet have nowhere to stand, so this lifts every leg from every place that the seat can reach.
-test "all along a walk, the message offers a lifted foot just the footholds that it has" {
-  set_time_limit(300s)
-  var guide = Player.new(), safe_counts = List<Size>()
-  for move in planner.plan_night(guide.night().town) {
-    if move is :lift(_) {
-      for stance in after_any_arrows(guide.app()) {
-        for leg in Leg.all {
-          var app = copy stance
-          app.obey(:leg(leg))
-          if app.night.chair.pose.lifted is not none {
-            safe_counts.push(expect_true_offers(app, leg))
-          }
-        }
-      }
-    }
-
-    _ = guide.press(guide.keys_for(move))
-  }
-
-  expect [0, 1, 2].all(count => safe_counts.has(count))
 }
 
 test "Ctrl-H takes back a step as Backspace does, and a plain H does nothing" {
@@ -448,49 +198,6 @@ test "a walk wins just when it gets back in the time that the help gives" {
   }
 
   expect player.press("").contains("Back under the table at") == (finish <= promised)
-}
-
-test "the pace changes as a landmark is stamped, and as Z takes the stamp back" {
-  var player = Player.new()
-  expect player.header_after(walk[..51]) == "The Cafe Terrace on pace 23:14"
-  expect player.header_after(walk[51..52]) == "Market Road 6 min ahead 23:14"
-  expect player.header_after("<") == "The Cafe Terrace 6 min ahead 23:14"
-  expect player.header_after("z") == "The Cafe Terrace on pace 23:14"
-}
-
-test "the pace slips once the clock nears the next landmark's target" {
-  var player = Player.new()
-  expect player.header_after(walk[..152] + "ssvww") == "Fountain Square 18 min ahead 23:59"
-  expect player.header_after(" w") == "Fountain Square 6 min ahead 00:14"
-  expect player.header_after(" w") == "Fountain Square 9 min behind 00:29"
-}
-
-test "a late stamp keeps the chair behind, though the next target is still to come" {
-  expect Player.new().header_after("q " + walk[..52]) == "Market Road 9 min behind 23:29"
-}
-
-test "the longest header fits, and has no pace once the night is over" {
-  var player = Player.new()
-  expect player.header_after("q ".repeat(31)) == "The Cafe Terrace 445 min behind 06:45"
-  expect player.header_after("q") == "The Cafe Terrace 07:00"
-}
-
-test "only a pace that's behind is in the warning color" {
-  (keys, pace) = each(("", "on pace"), (walk[..52], "6 min ahead"), ("q q ", "10 min behind"))
-  var player = Player.new()
-  _ = player.press(with_arrows(keys))
-  expect (player.header_style(pace).color == :red) == pace.ends_with("behind")
-}
-
-test "the best night's walk is on pace after every key but the last" {
-  set_time_limit(300s)
-  var player = Player.new()
-  _ = player.press(with_arrows(walk + "n"))
-  for at in 0..walk.size - 1 {
-    expect player.header_after(walk[at..at + 1]).contains("on pace")
-  }
-
-  expect player.header_after(walk[walk.size - 1..]) == "The Cafe Terrace 02:20"
 }
 
 test "the diary has a row for each landmark, with its target and any stamp" {
@@ -602,15 +309,6 @@ test "G gives up from either box, which is a loss if any time had passed" {
   expect box.contains("G gives up the night.")
   expect player.press(each("g", "G")) == Player.new().press("")
   expect player.read_diary()[0] == score
-}
-
-test "the header and Esc's box say whether the walk is saved" {
-  var player = Player.new()
-  expect player.press("\x1b").contains("The walk is saved.")
-  player.is_saved = false
-  expect player.press("").contains("The walk isn't saved.")
-  expect player.header_after("n>qq") == "The Cafe Terrace not saved 23:01"
-  expect player.header_after("qq ".repeat(night_minutes)).contains("not saved 07:")
 }
 
 const ending_keys = "N starts another night. Esc quits. D opens the diary."
@@ -730,23 +428,4 @@ test "below the header, a late walk and its detours look just as they do before 
     keys = with_arrows(part.utf8_lossy())
     _ = (late.press(keys), on_time.press(keys))
   }
-}
-
-test "a card suggests free shifts before a brace, and one brace before two" {
-  (keys, leg, hints, clock): (Size, Leg, List<Text>, Text) = each(
-    (24, :north_west, ["↓→", "→↓"], "23:05"),
-    (24, :north_east, ["↓←"], "23:05"),
-    (302, :south_east, ["←←"], "00:26"),
-    (326, :south_east, ["→←R", "→R←"], "00:35"),
-  )
-  var player = Player.new()
-  hint = read_card(player.press(with_arrows(walk[..keys])), leg).advice.trim_prefix("try ")
-  expect hints.has(hint)
-
-  screen = player.press(hint.char_list().map(name => key_named(name)).join(""))
-  expect read_card(screen, leg).verdict == "holds" and screen.contains("{clock}  opens")
-}
-
-test "a card still suggests a brace where no shifts would do" {
-  expect read_card(Player.new().press(with_arrows(walk[..211])), :north_west).advice == "try E"
 }
