@@ -9,7 +9,7 @@ const width = 76
 
 const story = "The cafe has closed, and a chair has decided to go and see the sea. Put a foot in the surf, and be back under the table before {time_after(night_minutes)}."
 
-const keys = """
+const key_help = """
     Q W    lift a leg, and then place it. They're laid out as the legs are
     A S
     ←↑↓→   shift the seat, or aim the lifted foot
@@ -27,7 +27,7 @@ const costs = "A step or a brace takes a minute, and a fall {fall_minutes}. Thin
 pub fn help() -> Bool {
   var is_done = false
   ui.dialog("help", "A Chair Steps Out", width: :fixed(width), gap: 1, () => {
-    for paragraph in [story, keys, rules, costs] { ui.text(paragraph) }
+    for paragraph in [story, key_help, rules, costs] { ui.text(paragraph) }
     prompt("Press Space to play. ? brings this back.")
     if ui.is_pressed(:char(' '))
         or ui.is_pressed(:enter)
