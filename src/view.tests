@@ -1,10 +1,11 @@
+// The screen as a whole. Each of its parts has a file of its own, and player.tests has the helpers.
 import random
 import ./cards { expect_no_surprises }
 import ./hints { follow_advice }
 import ./planner
-import ./player { Player, letter_of, read_card, read_message }
+import ./player { Player, letter_of, read_card }
 import ./pose { Leg }
-import ./walks { commands_for, with_arrows }
+import ./walks { commands_for }
 
 // player.tests needs these two, since only this module can make a State or change its game.
 pub fn in_play(take game: Game) -> State { State { game, dialog: none } }
@@ -83,47 +84,4 @@ test "Z retraces a whole walk from the sea, a step at a time, and the clock stay
   }
 
   expect player.press("z").contains("no step to take back")
-}
-
-test "Ctrl-H takes back a step as Backspace does, and a plain H does nothing" {
-  var player = Player.new()
-  stepped = player.press(with_arrows(">qq"))
-  expect player.press("h") == stepped
-
-  screen = player.press("\x08")
-  expect read_message(screen) == "The chair takes back a step. The clock doesn't."
-  expect screen.contains("23:01")
-  expect player.app().shown_pose().feet == Player.new().app().shown_pose().feet
-}
-
-// README.md's table of keys, by what a terminal may send for each.
-table command_for(bytes: Str) -> Command? {
-  "q" or "Q"                     => :leg(:north_west)
-  "w" or "W"                     => :leg(:north_east)
-  "a" or "A"                     => :leg(:south_west)
-  "s" or "S"                     => :leg(:south_east)
-  "\x1b[A" or "\x1bOA"           => :arrow(:north)
-  "\x1b[B" or "\x1bOB"           => :arrow(:south)
-  "\x1b[C" or "\x1bOC"           => :arrow(:east)
-  "\x1b[D" or "\x1bOD"           => :arrow(:west)
-  "e" or "E"                     => :lean
-  "r" or "R"                     => :hook
-  "z" or "Z" or "\x7f" or "\x08" => :take_back
-  " "                            => :get_up
-  else                           => none
-}
-
-test "each key gives its command however a terminal sends it, and no other byte gives one" {
-  var keys = List.filled_by(128, byte => "{Char(u8(byte))}")
-  for letter in "ABCD".chars { keys.extend(["\x1b[{letter}", "\x1bO{letter}"]) }
-
-  // The key is pressed after a step, with a leg up, or after a fall.
-  var player = Player.new()
-  _ = player.press(with_arrows(each(">qq", ">q", "q")))
-
-  bytes = each(keys)
-  var expected = copy player.app()
-  if command_for(bytes) is some(command) { expected.obey(command) }
-  _ = player.press(bytes)
-  expect player.app().notice == expected.notice and player.night() == expected.night
 }
