@@ -14,6 +14,14 @@ test "the game opens with how to play, which fits the screen and takes no moves"
   expect player.press("?").contains("The cafe has closed")
 }
 
+test "Space, Enter, Esc and ? each close the help, and do nothing else" {
+  var player = Player.starting(game_after(""))
+  expect player.press("").contains("Press Space to play")
+  screen = player.press(each(" ", "\r", "\x1b", "?"))
+  expect screen == Player.new().press("") and screen.contains("23:00  opens")
+  expect not player.has_quit()
+}
+
 test "the help says to be back before 07:00, and all of it fits" {
   screen = Player.new().press("?")
   expect screen.contains("be back under the table before 07:00.")

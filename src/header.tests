@@ -54,3 +54,18 @@ test "the header and Esc's box say whether the walk is saved" {
   expect player.header_after("n>qq") == "The Cafe Terrace not saved 23:01"
   expect player.header_after("qq ".repeat(night_minutes)).contains("not saved 07:")
 }
+
+test "the clock turns red at 06:00" {
+  var player = Player.new()
+  _ = player.press(with_arrows("{"q ".repeat(27)}>{"qqz".repeat(14)}"))
+  expect player.header_style("05:59").color == :usual
+  _ = player.press("qq")
+  expect player.header_style("06:00").color == :red
+}
+
+test "the route starts at the table, and the chair on it turns round at the sea" {
+  var player = Player.new()
+  expect player.press("").lines()[1].starts_with("table h›┄")
+  expect player.press(with_arrows(walk[..359])).lines()[1].ends_with("h›┄┄ sea")
+  expect player.press(with_arrows(walk[359..360])).lines()[1].ends_with("‹h┄┄ sea")
+}

@@ -178,4 +178,4 @@ pub fn read_ending(screen: Str) -> Text {
     .join(" ")
 }
 
-fn words_in(row: [Char]) -> Text { row.map(char => "{char}").join("").replace("─", "").trim() }
+pub fn words_in(row: [Char]) -> Text { row.map(char => "{char}").join("").replace("─", "").trim() }

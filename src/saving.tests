@@ -1,5 +1,6 @@
 // Which folder the real main saves in, and what it does and says when it can't save there, or
 // something else changes the save. keeper.tests tries the same without the screen.
+import codec
 import io
 import server/scenarios { HostProcess, becomes_true, main_host, start_command }
 import ./machine {
@@ -20,6 +21,30 @@ test "XDG_STATE_HOME comes before HOME, unless it's empty" with scenarios {
       expect scenarios.read_file_bytes("{folder}/save") is not none
     },
   )
+}
+
+// The save after the keys ">qq", and after then quitting. Players have files like these.
+const saved_by_keys = "0000000d8438140f9104c2c7d8e0006000966a431307c84e51b30080a243ea00925d46a8"
+
+const saved_on_quitting =
+  "0000001f8438140f9104c2c7d8e00063c1d2a2c06f72c15dd6c0edeac15dd6c0edea007c5bd1dc"
+
+test "a first step is saved as just these bytes, key by key and then whole" with scenarios {
+  on_a_machine(() => {
+    run = start_with_help()
+    _ = press(run, ">qq")
+    expect codec.hex(saved_bytes()) == saved_by_keys
+    quit(run)
+    expect codec.hex(saved_bytes()) == saved_on_quitting
+  })
+}
+
+test "a game carries on from either of those files" with scenarios {
+  file = codec.from_hex(each(saved_by_keys, saved_on_quitting)) else panic("it isn't hex")
+  on_a_machine(() => {
+    scenarios.write_file(usual_file, file)
+    _ = start_with_carry_on("The Cafe Terrace, 23:01, on the way to the sea.")
+  })
 }
 
 fn expect_refusal(reason: Str) {

@@ -3,9 +3,9 @@ import random
 import ./cards { expect_no_surprises }
 import ./hints { follow_advice }
 import ./planner
-import ./player { Player, letter_of, read_card }
+import ./player { Player, letter_of, read_card, words_in }
 import ./pose { Leg }
-import ./walks { commands_for }
+import ./walks { commands_for, walk, with_arrows }
 
 // player.tests needs these two, since only this module can make a State or change its game.
 pub fn in_play(take game: Game) -> State { State { game, dialog: none } }
@@ -16,6 +16,18 @@ test "the first screen has the clock, the street and what to do" {
   screen = Player.new().press("")
   expect screen.contains("23:00  opens at 07:00") and screen.contains("The Cafe Terrace")
   expect screen.contains("again to place it.") and screen.contains(key_line)
+}
+
+test "the side panel's last line says what the chair is braced on, or could be" {
+  (keys, status) = each(
+    (0, ""),
+    (24, "E leans on the wall"),
+    (25, "Leaning on the wall"),
+    (274, "R hooks the railing"),
+    (278, "Hooked on the railing"),
+  )
+  line = Player.new().press(with_arrows(walk[..keys])).lines()[19]
+  expect words_in(line.pad_end(80).char_list()[54..]) == status
 }
 
 test "no leg moves while the terminal is too small to show its card" {

@@ -19,6 +19,38 @@ test "a refusal says why" {
   expect Player.new().press(each("z", "\x7f")).contains("no step to take back")
 }
 
+test "a move beyond a leg's reach, or a second lift, is refused and takes no time" {
+  (keys, why) = each(
+    (">>", "Leg Q can't reach that way any further."),
+    (">qw", "Place the lifted leg first, or press Z to put it back."),
+  )
+  screen = Player.new().press(with_arrows(keys))
+  expect read_message(screen) == why and screen.contains("23:00  opens")
+}
+
+test "a foot that can't be placed says why, in the message and on its card" {
+  (keys, leg, why, verdict, clock): (Text, Leg, Text, Text, Text) = each(
+    (walk[..34] + "^s", :south_east, "Another foot is already there.", "no hold", "23:08"),
+    (walk[..44] + "<w", :north_east, "A foot can't stand on the gutter.", "no hold", "23:11"),
+    (
+      walk[..433] + "<q",
+      :north_west,
+      "That's too far above or below the other feet.",
+      "too steep",
+      "01:06",
+    ),
+  )
+  screen = Player.new().press(with_arrows(keys))
+  expect read_message(screen) == why and read_card(screen, leg).verdict == verdict
+  expect screen.contains("{clock}  opens")
+}
+
+test "a chair with every leg pinned is told to take back a step" {
+  screen = Player.new().press(with_arrows(walk[..16] + "^a"))
+  expect read_message(screen) == "Every leg is pinned. Press Z to take back a step."
+  expect screen.contains("23:04  opens")
+}
+
 test "every street's advice fits under the map" {
   street = each(streets.seaside_town().streets)
   advice = each(street.advice, street.advice_home)
