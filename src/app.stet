@@ -93,7 +93,7 @@ pub fn App.move_for(self, leg: Leg) -> Move {
 }
 
 fn App.ignores(self, command: Command) -> Bool {
-  if command is :keep_walking { return @night.phase() is not :late }
+  if command is :keep_walking { return @night.phase() is not :opening_time }
 
   // A fallen chair can only get up, so that keys typed ahead can't tip it again.
   @night.is_over() or (@has_fallen() and command != :get_up)
@@ -101,7 +101,7 @@ fn App.ignores(self, command: Command) -> Bool {
 
 pub fn App.obey(edit self, command: Command) {
   spec is_ignored = if command is :keep_walking {
-    (old @night).phase() is not :late
+    (old @night).phase() is not :opening_time
   } else {
     (old @night).is_over() or (old @notice is some(:fell(_)) and command != :get_up)
   }
@@ -177,7 +177,7 @@ spec fn goes_back(before: App, after: App) -> Bool {
 }
 
 // **A late walk.** A command has the same result, and takes the same time, as before 07:00.
-pub proof fn lateness_changes_no_move(on_time: App, late: App, command: Command) {
+pub proof fn late_walk_changes_no_move(on_time: App, late: App, command: Command) {
   require is_late_twin(on_time.night, late.night) and on_time.notice == late.notice
 
   claim if after_obeying(on_time, command) is some(a) and after_obeying(late, command) is some(b) {

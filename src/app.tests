@@ -36,12 +36,12 @@ test "nothing moves after opening time" {
     app.obey(:get_up)
   }
 
-  expect app.night.phase() == :late and app.night.falls == 32
+  expect app.night.phase() == :opening_time and app.night.falls == 32
 }
 
 test "a chair that keeps walking after a fall is still fallen" {
-  late = after(commands_for(oversleep))
-  expect after(commands_for(oversleep + "k>q")).shown_pose() == late.shown_pose()
+  at_opening = after(commands_for(oversleep))
+  expect after(commands_for(oversleep + "k>q")).shown_pose() == at_opening.shown_pose()
   expect after(commands_for(oversleep + "k >qq")).night.minutes == 481
 }
 

@@ -113,14 +113,14 @@ pub fn ending(game: Game) -> AfterEnding? {
   title = match outing.phase() {
     :home => "Home"
     :home_late => "Home late"
-    :late => "Opening time"
+    :opening_time => "Opening time"
     :outward | :homeward => panic("the night isn't over")
   }
 
   ui.dialog("ending", title, width: :fixed(60), gap: 1, () => {
     ui.text(epilogue(outing))
     if game.is_new_best { ui.text("That's your best night yet.") }
-    if outing.phase() is :late {
+    if outing.phase() is :opening_time {
       prompt("K keeps walking.")
       if is_letter_pressed('k') { choice = :keep_walking }
     }

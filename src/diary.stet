@@ -84,7 +84,7 @@ pub fn Diary.targets(self) -> [Size] {
 }
 
 // Returns how many minutes behind its targets a night is, which is negative if it's ahead.
-pub fn Diary.lateness(self, tonight: Night) -> Int {
+pub fn Diary.minutes_behind(self, tonight: Night) -> Int {
   require not tonight.is_over()
 
   (targets, passed) = (@targets(), tonight.stamps.size)

@@ -12,12 +12,12 @@ pub type Game {
   claim @app.is_played()
   claim if @diary.best is some(best) { best.night.town == @app.night.town }
   // **The diary.** A late walk has been counted as a loss.
-  claim if @app.night.phase() is :late or @app.night.has_kept_walking { @diary.lost > 0 }
+  claim if @app.night.phase() is :opening_time or @app.night.is_late_walk { @diary.lost > 0 }
 
 pub fn Game.new(take app: App, take diary: Diary = Diary.new()) -> Game {
   // Nothing would say whether a night that's over has been counted.
   require not app.night.is_over()
-  require diary.lost > 0 or not app.night.has_kept_walking
+  require diary.lost > 0 or not app.night.is_late_walk
   proved require app.is_played()
   proved require if diary.best is some(best) { best.night.town == app.night.town }
 
@@ -27,7 +27,7 @@ pub fn Game.new(take app: App, take diary: Diary = Diary.new()) -> Game {
 pub fn Game.obey(edit self, command: Command) {
   // Nothing changes at an ending, unless the chair keeps walking from opening time.
   claim if (old @app).night.is_over()
-      and not (command is :keep_walking and (old @app).night.phase() is :late) {
+      and not (command is :keep_walking and (old @app).night.phase() is :opening_time) {
     self == old self
   }
 

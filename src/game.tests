@@ -34,10 +34,10 @@ test "giving up is a loss if any time had passed" {
 
 test "a late walk stays one loss, whether it gets home or is given up" {
   var game = game_after(oversleep + each("k", "k >qq", "k q ", "k " + walk))
-  expect game.app.night.has_kept_walking and game.score() == (0, 1)
+  expect game.app.night.is_late_walk and game.score() == (0, 1)
   expect game.diary.best is none and not game.is_new_best
   game.play_another(oversleep)
-  expect game.score() == (0, 2) and game.app.night.phase() == :late
+  expect game.score() == (0, 2) and game.app.night.phase() == :opening_time
 }
 
 test "the best is the earliest win, then the one with fewer falls, then the older" {

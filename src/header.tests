@@ -18,7 +18,7 @@ test "the pace slips once the clock nears the next landmark's target" {
   expect player.header_after(" w") == "Fountain Square 9 min behind 00:29"
 }
 
-test "a late stamp keeps the chair behind, though the next target is still to come" {
+test "a stamp that missed its target keeps the chair behind, though the next target is still to come" {
   expect Player.new().header_after("q " + walk[..52]) == "Market Road 9 min behind 23:29"
 }
 

@@ -156,14 +156,14 @@ test "nothing is saved while the folder is away, and it all is once that's back"
 
 test "a game that didn't have the folder never saves over another's" {
   Fs.files["state"] = []
-  var late = Run.new()
+  var first = Run.new()
   io.remove("state")
   var other = Run.new()
-  expect not late.press("q")
+  expect not first.press("q")
   expect other.press(">qq")
   game = other.quit()
-  expect not late.press(" q")
-  _ = late.quit()
+  expect not first.press(" q")
+  _ = first.quit()
   expect Run.new().game == game
 }
 

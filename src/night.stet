@@ -11,8 +11,9 @@ pub const night_minutes = 8 * 60
 
 pub const fall_minutes = 15
 
-// The last three are endings, though the chair can keep walking from `late`.
-pub type Phase = outward | homeward | home | late | home_late
+// The last three are endings, though the chair can keep walking from `opening_time`.
+// That makes the night a late walk, which ends with `home_late`.
+pub type Phase = outward | homeward | home | opening_time | home_late
 
 // What taking back a step restores. The clock isn't part of it.
 data Stance { chair: Chair, has_seen_sea: Bool, stamps: List<Size> }
@@ -23,8 +24,8 @@ pub type Night {
   pub readonly has_seen_sea: Bool = false,
   pub readonly minutes: Size = 0,
   pub readonly falls: Size = 0,
-  // Whether the player has chosen to go on after opening time.
-  pub readonly has_kept_walking: Bool = false,
+  // Whether the player has chosen to keep walking after opening time.
+  pub readonly is_late_walk: Bool = false,
   // The minute at which each landmark was reached, so far.
   pub readonly stamps: List<Size> = [],
   // The stance before each lift.
@@ -42,7 +43,7 @@ pub type Night {
   claim every i in 0..@past.size {
     every j in 0..i { @past[i].has_seen_sea or not @past[j].has_seen_sea }
   }
-  claim if @has_kept_walking { @minutes >= 480 }
+  claim if @is_late_walk { @minutes >= 480 }
 
 spec fn is_grounded(pose: Pose, town: Town) -> Bool {
   has_footing(pose, town) and has_real_brace(pose, town) and is_in_the_open(pose, town)
@@ -50,7 +51,7 @@ spec fn is_grounded(pose: Pose, town: Town) -> Bool {
 
 pub fn Night.new(take town: Town) -> Night {
   claim result.minutes == 0 and not result.has_seen_sea and not result.has_past()
-  claim result.stamps.is_empty() and result.town == old town and not result.has_kept_walking
+  claim result.stamps.is_empty() and result.town == old town and not result.is_late_walk
 
   chair = Chair.standing_at(town, town.home()) else panic("there's no room under the table")
   Night { town, chair }
@@ -61,56 +62,55 @@ pub fn Night.phase(self) -> Phase {
     @has_seen_sea and @town.ground(@chair.pose.seat) is :under_table and @chair.pose.lifted is none
 
   // **Opening time.**
-  claim (result is :home) == (is_home and @minutes <= 480 and not @has_kept_walking)
-  claim (result is :home | :late) or @minutes < 480 or @has_kept_walking
-  claim if result is :late { @minutes >= 480 }
+  claim (result is :home) == (is_home and @minutes <= 480 and not @is_late_walk)
+  claim (result is :home | :opening_time) or @minutes < 480 or @is_late_walk
+  claim if result is :opening_time { @minutes >= 480 }
 
   // **A late walk.** Only getting home ends it.
-  claim (result is :home_late) == (is_home and @has_kept_walking)
-  claim if @has_kept_walking { result is not :late }
+  claim (result is :home_late) == (is_home and @is_late_walk)
+  claim if @is_late_walk { result is not :opening_time }
 
   if @has_seen_sea and is_under_table(@chair.pose, @town) {
-    if @has_kept_walking { return :home_late }
+    if @is_late_walk { return :home_late }
     if @minutes <= night_minutes { return :home }
   }
 
-  if @minutes >= night_minutes and not @has_kept_walking { return :late }
+  if @minutes >= night_minutes and not @is_late_walk { return :opening_time }
   if @has_seen_sea { :homeward } else { :outward }
 }
 
 // Whether the night is at one of its endings.
 pub fn Night.is_over(self) -> Bool {
-  claim result == ((@phase() is :home | :home_late) or (@minutes >= 480 and not @has_kept_walking))
+  claim result == ((@phase() is :home | :home_late) or (@minutes >= 480 and not @is_late_walk))
 
-  @phase() is :home | :late | :home_late
+  @phase() is :home | :opening_time | :home_late
 }
 
 // Whether the night has been won or lost. A late walk was lost when the hour struck.
 pub fn Night.is_decided(self) -> Bool {
   claim result == (@phase() is :home or @minutes >= 480)
 
-  @is_over() or @has_kept_walking
+  @is_over() or @is_late_walk
 }
 
 // Lets play go on after opening time.
 pub fn Night.keep_walking(edit self) {
-  require @phase() is :late
+  require @phase() is :opening_time
 
   // **Keeping on.**
   claim keeps_walking(old self, self)
 
-  @has_kept_walking = true
+  @is_late_walk = true
 }
 
 // Whether `after` is `before` in every way, but with no deadline.
 pub spec fn keeps_walking(before: Night, after: Night) -> Bool {
-  after == Night { ..before, has_kept_walking: true }
+  after == Night { ..before, is_late_walk: true }
 }
 
-// Whether two nights differ only in that `late` is further on, and has kept walking.
+// Whether two nights differ only in that `late` is further on, and is a late walk.
 pub spec fn is_late_twin(on_time: Night, late: Night) -> Bool {
-  on_time.minutes < 480
-    and late == Night { ..on_time, minutes: late.minutes, has_kept_walking: true }
+  on_time.minutes < 480 and late == Night { ..on_time, minutes: late.minutes, is_late_walk: true }
 }
 
 pub fn is_under_table(pose: Pose, town: Town) -> Bool {
@@ -146,7 +146,7 @@ pub fn Night.play(edit self, move: Move) -> Outcome {
 
   claim keeps_past(old self, move, result, self)
   claim @minutes >= old @minutes and @town == old @town
-  claim @has_kept_walking == old @has_kept_walking
+  claim @is_late_walk == old @is_late_walk
   claim if result is :refused(_) { self == old self }
   claim @has_seen_sea
     == (old @has_seen_sea
@@ -237,7 +237,7 @@ pub fn Night.take_back(edit self) -> Bool {
   claim if result { is_step_back(old self, self) } else { self == old self }
   claim if result { has_free_leg(@chair.pose, @town) }
   claim @minutes == old @minutes and @falls == old @falls and @town == old @town
-  claim @has_kept_walking == old @has_kept_walking
+  claim @is_late_walk == old @is_late_walk
   claim old @has_seen_sea or not @has_seen_sea
 
   stance = @past.pop() else return false

@@ -23,7 +23,7 @@ test "home at opening time is in time, and a minute later isn't" {
   var night = by_the_sea()
   night.play_all(over_the_surf + [:place, :shift(:east)])
   expect Night { ..night, minutes: 480 }.phase() == :home
-  expect Night { ..night, minutes: 481 }.phase() == :late
+  expect Night { ..night, minutes: 481 }.phase() == :opening_time
 }
 
 test "the step that strikes opening time ends the night, even one shift from the table" {
@@ -33,12 +33,12 @@ test "the step that strikes opening time ends the night, even one shift from the
 
   night = Night { ..by_the_sea(), minutes: 479 }
   night.play_all(over_the_surf + [:place])
-  expect night.phase() == :late and night.minutes == 480
+  expect night.phase() == :opening_time and night.minutes == 480
 }
 
 test "a chair that never leaves the table hasn't won" {
   expect Night { ..by_the_sea(), minutes: 479 }.phase() == :outward
-  expect Night { ..by_the_sea(), minutes: 480 }.phase() == :late
+  expect Night { ..by_the_sea(), minutes: 480 }.phase() == :opening_time
 }
 
 test "a chair that keeps walking is home late, even if the clock still says opening time" {

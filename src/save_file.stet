@@ -63,7 +63,7 @@ fn game_from(town: Town, page: Page) -> Game? {
   best: App? = if page.best is some(commands) { try App.replay(town, commands) } else { none }
   diary = try Diary.of(page.won, page.lost, best)
   tonight = try App.replay(town, page.tonight)
-  if tonight.night.has_kept_walking and diary.lost == 0 { return none }
+  if tonight.night.is_late_walk and diary.lost == 0 { return none }
   if tonight.night.is_over() { none } else { Game.new(tonight, diary) }
 }
 

@@ -84,9 +84,9 @@ pub fn brace_status(app: App) -> Str {
 }
 
 pub fn pace(tonight: Night, diary: Diary) -> (Text, Tone) {
-  if tonight.has_kept_walking { return ("late", :worried) }
+  if tonight.is_late_walk { return ("late", :worried) }
 
-  lateness = diary.lateness(tonight)
-  if lateness > 0 { return ("{lateness} min behind", :worried) }
-  (if lateness < 0 { "{-lateness} min ahead" } else { "on pace" }, :calm)
+  behind = diary.minutes_behind(tonight)
+  if behind > 0 { return ("{behind} min behind", :worried) }
+  (if behind < 0 { "{-behind} min ahead" } else { "on pace" }, :calm)
 }
