@@ -43,12 +43,12 @@ pub fn help() -> Bool {
 pub type Resolve = carry_on | give_up
 
 // Asks what to do with the night that was saved.
-pub fn carry_on(outing: Night) -> Resolve? {
+pub fn carry_on(night: Night) -> Resolve? {
   var choice: Resolve? = none
-  street = outing.town.street_at(outing.chair.pose.seat.x).name
-  way = if outing.has_seen_sea { "home" } else { "to the sea" }
+  street = night.town.street_at(night.chair.pose.seat.x).name
+  way = if night.has_seen_sea { "home" } else { "to the sea" }
   ui.dialog("carry on", "Carry on?", width: :fixed(60), gap: 1, () => {
-    ui.text("{street}, {time_after(outing.minutes)}, on the way {way}.")
+    ui.text("{street}, {time_after(night.minutes)}, on the way {way}.")
     prompt("Space carries on. G gives up the night. Esc quits.")
     if ui.is_pressed(:char(' ')) { choice = :carry_on }
     if is_letter_pressed('g') { choice = :give_up }
@@ -92,12 +92,12 @@ fn about_best(game: Game) -> Text {
 }
 
 fn landmark_rows(game: Game) {
-  outing = game.app.night
+  night = game.app.night
   ui.label(diary_row("", "Target", "Tonight"), style: Style { dim: true })
   for passed, target in game.diary.targets() {
-    landmark = landmarks.after(outing.town, passed) else panic("a target has no landmark")
-    stamp = outing.stamps.get(passed).map(minutes => time_after(minutes)) else ""
-    ui.label(diary_row(landmark.title(outing.town), time_after(target), stamp))
+    landmark = landmarks.after(night.town, passed) else panic("a target has no landmark")
+    stamp = night.stamps.get(passed).map(minutes => time_after(minutes)) else ""
+    ui.label(diary_row(landmark.title(night.town), time_after(target), stamp))
   }
 }
 
@@ -109,8 +109,8 @@ pub type AfterEnding = another_night | diary | keep_walking
 
 pub fn ending(game: Game) -> AfterEnding? {
   var choice: AfterEnding? = none
-  outing = game.app.night
-  title = match outing.phase() {
+  night = game.app.night
+  title = match night.phase() {
     :home => "Home"
     :home_late => "Home late"
     :opening_time => "Opening time"
@@ -118,9 +118,9 @@ pub fn ending(game: Game) -> AfterEnding? {
   }
 
   ui.dialog("ending", title, width: :fixed(60), gap: 1, () => {
-    ui.text(epilogue(outing))
+    ui.text(epilogue(night))
     if game.is_new_best { ui.text("That's your best night yet.") }
-    if outing.phase() is :opening_time {
+    if night.phase() is :opening_time {
       prompt("K keeps walking.")
       if is_letter_pressed('k') { choice = :keep_walking }
     }
@@ -134,20 +134,20 @@ pub fn ending(game: Game) -> AfterEnding? {
   choice
 }
 
-fn epilogue(outing: Night) -> Text {
-  cat = if outing.falls == 0 {
+fn epilogue(night: Night) -> Text {
+  cat = if night.falls == 0 {
     "The cat never woke."
   } else {
-    "The cat was woken {outing.falls.with_noun("time", "times")}."
+    "The cat was woken {night.falls.with_noun("time", "times")}."
   }
 
-  if outing.phase() is :home {
-    spare = (night_minutes - outing.minutes).with_noun("minute", "minutes")
-    "Back under the table at {time_after(outing.minutes)}, with {spare} to spare. The waiter will wonder about the sand. {cat}"
-  } else if outing.phase() is :home_late {
-    overdue = (outing.minutes - night_minutes).with_noun("minute", "minutes")
-    "Back under the table at {time_after(outing.minutes)}, {overdue} after opening. The waiter has noticed. {cat}"
-  } else if outing.has_seen_sea {
+  if night.phase() is :home {
+    spare = (night_minutes - night.minutes).with_noun("minute", "minutes")
+    "Back under the table at {time_after(night.minutes)}, with {spare} to spare. The waiter will wonder about the sand. {cat}"
+  } else if night.phase() is :home_late {
+    overdue = (night.minutes - night_minutes).with_noun("minute", "minutes")
+    "Back under the table at {time_after(night.minutes)}, {overdue} after opening. The waiter has noticed. {cat}"
+  } else if night.has_seen_sea {
     "The shutters go up, and the cafe is one chair short. Still, it has seen the sea. {cat}"
   } else {
     "The shutters go up, and the chair still hasn't seen the sea. It will be there tomorrow night. {cat}"

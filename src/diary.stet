@@ -64,11 +64,11 @@ pub spec fn is_entered(before: Diary, app: App, after: Diary) -> Bool {
 }
 
 // The best is the earliest win, then the one with fewer falls, then the older.
-pub spec fn is_better(tonight: Night, diary: Diary) -> Bool {
-  tonight.phase() is :home
+pub spec fn is_better(night: Night, diary: Diary) -> Bool {
+  night.phase() is :home
     and if diary.best is some(best) {
-      tonight.minutes < best.night.minutes
-        or (tonight.minutes == best.night.minutes and tonight.falls < best.night.falls)
+      night.minutes < best.night.minutes
+        or (night.minutes == best.night.minutes and night.falls < best.night.falls)
     } else {
       true
     }
@@ -84,10 +84,10 @@ pub fn Diary.targets(self) -> [Size] {
 }
 
 // Returns how many minutes behind its targets a night is, which is negative if it's ahead.
-pub fn Diary.minutes_behind(self, tonight: Night) -> Int {
-  require not tonight.is_over()
+pub fn Diary.minutes_behind(self, night: Night) -> Int {
+  require not night.is_over()
 
-  (targets, passed) = (@targets(), tonight.stamps.size)
-  at_last_stamp = if tonight.stamps.last() is some(stamp) { stamp - targets[passed - 1] } else { 0 }
-  max(at_last_stamp, tonight.minutes - targets[passed])
+  (targets, passed) = (@targets(), night.stamps.size)
+  at_last_stamp = if night.stamps.last() is some(stamp) { stamp - targets[passed - 1] } else { 0 }
+  max(at_last_stamp, night.minutes - targets[passed])
 }

@@ -6,9 +6,9 @@ import ./town { Street }
 import ./walks { commands_for, walk }
 
 fn chair_after(town: Town, moves: [Move]) -> Chair {
-  var outing = Night.new(town)
-  for move in moves { expect outing.play(move) is :stands(_) }
-  outing.chair
+  var night = Night.new(town)
+  for move in moves { expect night.play(move) is :stands(_) }
+  night.chair
 }
 
 test "at the start, one shift frees any leg" {

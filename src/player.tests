@@ -86,8 +86,8 @@ pub fn Player.read_diary(edit self) -> List<Text> {
 
 // Plays by keys as far as the surf. Returns the pose before each lift.
 pub fn Player.walk_to_the_sea(edit self) -> List<Pose> {
-  outing = @night()
-  way = planner.plan_walk(outing.town, outing.chair, :surf) else panic("there's no way to the sea")
+  night = @night()
+  way = planner.plan_walk(night.town, night.chair, :surf) else panic("there's no way to the sea")
   var poses = List<Pose>()
   for move in way.moves {
     if move is :lift(_) { poses.push(@app().shown_pose()) }

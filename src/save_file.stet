@@ -1,4 +1,4 @@
-// The bytes of the file that holds the diary and tonight.
+// The bytes of the file that holds the diary and the unfinished night.
 //
 // A night is saved as its commands, and is read by playing them again, so no file can hold a night
 // that the rules couldn't produce. The diary shares the file so that a night is counted and cleared
@@ -13,9 +13,14 @@ import ./diary { Diary }
 import ./game { Game }
 import ./town { Town }
 
-data Page { won: Size, lost: Size, best: List<Command>?, tonight: List<Command> }
+// `best` has the best night's commands, and `commands` has the unfinished night's.
+data Page { won: Size, lost: Size, best: List<Command>?, commands: List<Command> }
 
-Page is Bytes { is_saved = true }
+// The name that a field was first saved under is part of the format.
+Page is Bytes {
+  is_saved = true
+  commands as "tonight"
+}
 
 // An entry is a position in this list and a checksum, so a new command has to go last.
 // `keep_walking` is only ever saved in a page.
@@ -39,16 +44,16 @@ const entry_size = 5
 pub type Flaw = damaged | impossible
 
 // What has been written, as far as adding to it needs to know.
-pub type Written { pub readonly size: Size, checksum: u32, nights: Int, tonight: List<Command> }
+pub type Written { pub readonly size: Size, checksum: u32, nights: Int, commands: List<Command> }
 
 // A night that's over is in the diary, so the next game starts a new one.
-fn unfinished(game: Game) -> [Command] {
+fn unfinished_commands(game: Game) -> [Command] {
   if game.app.night.is_over() { [] } else { game.app.commands }
 }
 
 fn page_for(game: Game) -> Page {
   (won, lost) = (game.diary.won, game.diary.lost)
-  Page { won, lost, best: game.diary.best?.commands, tonight: unfinished(game) }
+  Page { won, lost, best: game.diary.best?.commands, commands: unfinished_commands(game) }
 }
 
 // Returns none if the rules couldn't have produced this page.
@@ -62,9 +67,9 @@ fn game_from(town: Town, page: Page) -> Game? {
 
   best: App? = if page.best is some(commands) { try App.replay(town, commands) } else { none }
   diary = try Diary.of(page.won, page.lost, best)
-  tonight = try App.replay(town, page.tonight)
-  if tonight.night.is_late_walk and diary.lost == 0 { return none }
-  if tonight.night.is_over() { none } else { Game.new(tonight, diary) }
+  app = try App.replay(town, page.commands)
+  if app.night.is_late_walk and diary.lost == 0 { return none }
+  if app.night.is_over() { none } else { Game.new(app, diary) }
 }
 
 spec fn restores(game: Game, restored: Game) -> Bool {
@@ -83,27 +88,28 @@ pub fn write(game: Game) -> (List<u8>, Written) {
   checksum = crc32(0, encoded)
   file = concat([u32(encoded.size).be_bytes(), encoded, checksum.be_bytes()])
   size = file.size
-  (file, Written { size, checksum, nights: page.won + page.lost, tonight: page.tonight })
+  (file, Written { size, checksum, nights: page.won + page.lost, commands: page.commands })
 }
 
 // Returns the entries that bring the file up to date, or none if it has to be written anew.
 pub fn Written.add(edit self, game: Game) -> List<u8>? {
-  tonight = unfinished(game)
-  if game.diary.won + game.diary.lost != @nights or tonight.first_items(@tonight.size) != @tonight {
+  commands = unfinished_commands(game)
+  if game.diary.won + game.diary.lost != @nights
+      or commands.first_items(@commands.size) != @commands {
     return none
   }
 
   // A lost night comes back into the file when the chair keeps walking. If that were done by
   // entries and cut short, it would read as a night that's still to be decided, and be counted
   // again.
-  unsaved = tonight[@tonight.size..]
+  unsaved = commands[@commands.size..]
   if unsaved.has(:keep_walking) { return none }
 
   var entries = List<u8>()
   for command in unsaved {
     code = codes.find(command) else panic("a command has no code")
     entries.append(entry(edit @checksum, u8(code)))
-    @tonight.push(command)
+    @commands.push(command)
   }
 
   @size += entries.size
@@ -121,7 +127,7 @@ pub fn read(town: Town, file: [u8]) -> Game {
   game_from(town, page) else fail Flaw.impossible
 }
 
-// Returns the page, with the entries' commands added to tonight's.
+// Returns the page, with the entries' commands added to the unfinished night's.
 fn read_page(file: [u8]) -> Page? {
   end = 4 + Int(try file.be32(0))
   encoded = try file.slice(4, end)
@@ -134,7 +140,7 @@ fn read_page(file: [u8]) -> Page? {
     if not entry(edit checksum, found[0]).starts_with(found) { return none }
 
     // A full disk can cut the last entry short. The screen never showed that key as saved.
-    if found.size == entry_size { page.tonight.push(command) }
+    if found.size == entry_size { page.commands.push(command) }
   }
 
   page

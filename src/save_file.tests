@@ -133,12 +133,12 @@ test "a night or a diary that the rules couldn't have produced is refused" {
     (1, oversleep, ""),
     (1, walk + "<", ""),
   ]
-  (won, best, tonight) = each(cases)
+  (won, best, unfinished) = each(cases)
   page = Page {
     won,
     lost: 0,
     best: best.map(keys => commands_for(keys)),
-    tonight: commands_for(tonight),
+    commands: commands_for(unfinished),
   }
 
   expect read_back(forged(page)) fails :impossible
@@ -150,7 +150,7 @@ test "any page is either refused or read as it stands" (page: Page) {
     return
   }
 
-  expect game.app.commands == page.tonight and game.diary.lost == page.lost
+  expect game.app.commands == page.commands and game.diary.lost == page.lost
   game.start_another()
   _ = write(game)
 }

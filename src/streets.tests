@@ -1,11 +1,11 @@
-import ./night { Night }
+import ./night { Night, night_minutes }
 import ./planner
 
 test "the walk can be done without a fall, in less than half the night" {
   set_time_limit(120s)
-  var outing = Night.new(seaside_town())
-  for move in planner.plan_night(outing.town) { expect outing.play(move) is :stands(_) }
-  expect outing.phase() == :home and outing.minutes < night.night_minutes / 2
+  var night = Night.new(seaside_town())
+  for move in planner.plan_night(night.town) { expect night.play(move) is :stands(_) }
+  expect night.phase() == :home and night.minutes < night_minutes / 2
 }
 
 // The planner doesn't try everything, so this shows that a brace helps, and not that it's needed.

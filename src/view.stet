@@ -124,20 +124,20 @@ table style_for(tone: words.Tone) -> Style {
 }
 
 fn header(game: Game, is_saved: Bool) {
-  outing = game.app.night
-  is_urgent = outing.minutes >= night_minutes - last_minutes
+  night = game.app.night
+  is_urgent = night.minutes >= night_minutes - last_minutes
   ui.row(gap: 2, () => {
     ui.label("A Chair Steps Out", style: Style { bold: true })
-    ui.label(outing.town.street_at(outing.chair.pose.seat.x).name)
+    ui.label(night.town.street_at(night.chair.pose.seat.x).name)
     ui.spacer()
     if not is_saved {
       ui.label("not saved", style: style_for(:worried))
-    } else if not outing.is_over() {
-      (pace, tone) = words.pace(outing, game.diary)
+    } else if not night.is_over() {
+      (pace, tone) = words.pace(night, game.diary)
       ui.label(pace, style: style_for(tone))
     }
 
-    ui.label(time_after(outing.minutes), style: Style {
+    ui.label(time_after(night.minutes), style: Style {
       bold: true,
       color: if is_urgent { :red } else { :usual },
     })

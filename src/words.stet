@@ -83,10 +83,10 @@ pub fn brace_status(app: App) -> Str {
   }
 }
 
-pub fn pace(tonight: Night, diary: Diary) -> (Text, Tone) {
-  if tonight.is_late_walk { return ("late", :worried) }
+pub fn pace(night: Night, diary: Diary) -> (Text, Tone) {
+  if night.is_late_walk { return ("late", :worried) }
 
-  behind = diary.minutes_behind(tonight)
+  behind = diary.minutes_behind(night)
   if behind > 0 { return ("{behind} min behind", :worried) }
   (if behind < 0 { "{-behind} min ahead" } else { "on pace" }, :calm)
 }
