@@ -1,10 +1,10 @@
 // Draws a card for each leg, which forecasts what that leg's key will do.
 import extra/tui { Frame, Style }
-import ./app { App }
 import ./cat { Cat }
 import ./chair { Move, Refusal }
 import ./gait
 import ./grid { Point }
+import ./playthrough { Playthrough }
 import ./pose { Leg }
 import ./scene { bad, fur, good, key_of }
 
@@ -19,21 +19,21 @@ const keys_that_fit = 4
 const faint = Style { dim: true }
 
 // The cards are laid out as the legs are, and as their keys are on the keyboard.
-pub fn draw(edit frame: Frame, app: App) {
+pub fn draw(edit frame: Frame, playthrough: Playthrough) {
   for leg in Leg.all {
     column = if leg.corner.x < 0 { 0 } else { card_width }
     row = if leg.corner.y < 0 { 0 } else { card_height }
-    frame.put_frame(column, row, card(app, leg))
+    frame.put_frame(column, row, card(playthrough, leg))
   }
 }
 
-fn card(app: App, leg: Leg) -> Frame {
-  move = app.move_for(leg)
+fn card(playthrough: Playthrough, leg: Leg) -> Frame {
+  move = playthrough.move_for(leg)
   title = "{key_of(leg)} {if move is :place { "place" } else { "lift" }}"
-  now = app.night.chair.pose.cat
-  if app.has_fallen() or app.night.is_over() { return blank_card(title, "", faint) }
+  now = playthrough.night.chair.pose.cat
+  if playthrough.has_fallen() or playthrough.night.is_over() { return blank_card(title, "", faint) }
 
-  match app.night.forecast(move) {
+  match playthrough.night.forecast(move) {
     :stands(next) => {
       var frame = blank_card(title, "holds", Style { color: good, bold: true })
       draw_slide(edit frame, now, next.pose.cat)
@@ -43,7 +43,7 @@ fn card(app: App, leg: Leg) -> Frame {
       var frame = blank_card(title, "TIPS", Style { color: bad, bold: true })
       draw_slide(edit frame, now, fallen.cat)
       if move is :lift(_) {
-        frame.put(2, card_height - 1, " {remedy(app, leg)} ", Style { bold: true })
+        frame.put(2, card_height - 1, " {remedy(playthrough, leg)} ", Style { bold: true })
       }
 
       frame
@@ -93,8 +93,8 @@ table slide_name(east: Int, south: Int) -> Str {
 }
 
 // Says which keys would take the weight off a leg.
-fn remedy(app: App, leg: Leg) -> Text {
-  way = gait.way_to_lift(app.night.chair, app.night.town, leg) else return "pinned"
+fn remedy(playthrough: Playthrough, leg: Leg) -> Text {
+  way = gait.way_to_lift(playthrough.night.chair, playthrough.night.town, leg) else return "pinned"
   keys = way.map(move => key_for(move))
   if keys.size <= keys_that_fit { return "try {keys.join("")}" }
   "try {keys[..keys_that_fit - 1].join("")}…"

@@ -1,8 +1,8 @@
 // What the cards forecast. The keys that they suggest are in hints.tests.
-import ./app { Command }
 import ./fixtures { after }
 import ./planner
 import ./player { Player, letter_of, read_card }
+import ./playthrough { Command }
 
 test "a leg that would tip says so, and where the cat would go, and what to do" {
   expect card(after([]), :north_east).text().lines() == [
@@ -17,10 +17,10 @@ test "a leg that would tip says so, and where the cat would go, and what to do" 
 }
 
 test "while a leg is up, its card is about placing it, and the others wait" {
-  app = after([:arrow(:west), :leg(:north_east)])
-  text = card(app, :north_east).text()
+  playthrough = after([:arrow(:west), :leg(:north_east)])
+  text = card(playthrough, :north_east).text()
   expect text.contains("W place") and text.contains("holds") and text.contains("cat stays")
-  expect card(app, :south_west).text().contains("waits")
+  expect card(playthrough, :south_west).text().contains("waits")
 }
 
 test "each of the eight slides has its own arrow, wherever the cat starts" {
@@ -43,14 +43,14 @@ test "each of the eight slides has its own arrow, wherever the cat starts" {
 
 // Presses each leg's key in a copy of the game, and compares what happens with what the screen
 // said.
-pub fn expect_no_surprises(app: App, screen: Str) {
+pub fn expect_no_surprises(playthrough: Playthrough, screen: Str) {
   arrows = [["↖", "↑", "↗"], ["←", "stays", "→"], ["↙", "↓", "↘"]]
   for leg in Leg.all {
     card = read_card(screen, leg)
-    action = if app.shown_pose().lifted == some(leg) { "place" } else { "lift" }
+    action = if playthrough.shown_pose().lifted == some(leg) { "place" } else { "lift" }
     expect card.title == "{letter_of(leg)} {action}"
 
-    var next = copy app
+    var next = copy playthrough
     next.obey(:leg(leg))
     if next.notice is some(:refused(_)) {
       expect card.verdict is "waits" | "too steep" | "no hold"
@@ -58,7 +58,7 @@ pub fn expect_no_surprises(app: App, screen: Str) {
       continue
     }
 
-    (from, to) = (app.shown_pose().cat.offset(), next.shown_pose().cat.offset())
+    (from, to) = (playthrough.shown_pose().cat.offset(), next.shown_pose().cat.offset())
     expect card.verdict == if next.has_fallen() { "TIPS" } else { "holds" }
     expect card.cat_next == some(to) and card.cat_now == if from == to { none } else { some(from) }
     expect card.slide == "cat {arrows[to.y - from.y + 1][to.x - from.x + 1]}"
@@ -69,7 +69,7 @@ test "a whole night can be played by keys, and the cards are right all the way" 
   set_time_limit(300s)
   var player = Player.new(), screen = player.press(""), has_said_sea = false
   for move in planner.plan_night(player.night().town) {
-    expect_no_surprises(player.app(), screen)
+    expect_no_surprises(player.playthrough(), screen)
     screen = player.press(player.keys_for(move))
     if screen.contains("The sea!") { has_said_sea = true }
   }
@@ -83,5 +83,5 @@ test "the cards are right after any commands" (commands: List<Command>) {
   var player = Player.new()
   for command in commands + [:get_up] { player.obey(command) }
   screen = player.press("")
-  if not player.night().is_over() { expect_no_surprises(player.app(), screen) }
+  if not player.night().is_over() { expect_no_surprises(player.playthrough(), screen) }
 }

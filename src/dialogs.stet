@@ -92,7 +92,7 @@ fn about_best(game: Game) -> Text {
 }
 
 fn landmark_rows(game: Game) {
-  night = game.app.night
+  night = game.playthrough.night
   ui.label(diary_row("", "Target", "Tonight"), style: Style { dim: true })
   for passed, target in game.diary.targets() {
     landmark = landmarks.after(night.town, passed) else panic("a target has no landmark")
@@ -109,7 +109,7 @@ pub type AfterEnding = another_night | diary | keep_walking
 
 pub fn ending(game: Game) -> AfterEnding? {
   var choice: AfterEnding? = none
-  night = game.app.night
+  night = game.playthrough.night
   title = match night.phase() {
     :home => "Home"
     :home_late => "Home late"

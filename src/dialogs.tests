@@ -1,8 +1,8 @@
 // The help, "Carry on?", "Stop for now?" and the endings. See also diary.tests and late_walk.tests.
-import ./app { App }
 import ./fixtures { game_after, quay }
 import ./grid { Point }
 import ./player { Player }
+import ./playthrough { Playthrough }
 import ./walks { oversleep, walk, with_arrows }
 
 test "the game opens with how to play, which fits the screen and takes no moves" {
@@ -41,7 +41,7 @@ fn promised_minute(help: Str) -> Size {
 }
 
 test "a walk wins just when it gets back in the time that the help gives" {
-  var player = Player.resuming(App.new(quay()))
+  var player = Player.resuming(Playthrough.new(quay()))
   promised = promised_minute(player.press("?"))
   finish = each(promised - 2..=promised + 2)
 

@@ -1,6 +1,6 @@
 // What's remembered from one night to the next: how many were won and lost, and the best of them.
-import ./app { App }
 import ./night { Night }
+import ./playthrough { Playthrough }
 
 // The targets until a night has been won, in minutes since closing time.
 const first_targets: List<Size> = [20, 45, 80, 130, 165, 175, 205, 265, 300, 365, 395, 420]
@@ -9,7 +9,7 @@ pub type Diary {
   pub readonly won: Size = 0,
   pub readonly lost: Size = 0,
   // It's frozen because the view copies its state for every key.
-  pub readonly best: Frozen<App>? = none,
+  pub readonly best: Frozen<Playthrough>? = none,
 }
   // **The diary.** The best is a night that was won, and there's one as soon as any has been.
   claim if @best is some(best) { best.is_played() }
@@ -18,20 +18,20 @@ pub type Diary {
 pub fn Diary.new() -> Diary { Diary {} }
 
 // Returns a diary with these entries, or none if no run of nights could have left them.
-pub fn Diary.of(won: Size, lost: Size, take best: App?) -> Diary? {
-  proved require if best is some(app) { app.is_played() }
+pub fn Diary.of(won: Size, lost: Size, take best: Playthrough?) -> Diary? {
+  proved require if best is some(playthrough) { playthrough.is_played() }
 
-  some(app) = take best else return if won == 0 { Diary { lost } } else { none }
-  if won == 0 or app.night.phase() is not :home { return none }
-  Diary { won, lost, best: Frozen.of(app) }
+  some(playthrough) = take best else return if won == 0 { Diary { lost } } else { none }
+  if won == 0 or playthrough.night.phase() is not :home { return none }
+  Diary { won, lost, best: Frozen.of(playthrough) }
 }
 
 // Counts a night that has ended or been given up. Returns true if it's the new best.
-pub fn Diary.enter(edit self, app: App) -> Bool {
-  proved require app.is_played()
+pub fn Diary.enter(edit self, playthrough: Playthrough) -> Bool {
+  proved require playthrough.is_played()
 
-  claim is_entered(old self, app, self)
-  claim result == is_better(app.night, old self)
+  claim is_entered(old self, playthrough, self)
+  claim result == is_better(playthrough.night, old self)
 
   // The best never gets worse.
   claim if old @best is some(was) {
@@ -40,24 +40,24 @@ pub fn Diary.enter(edit self, app: App) -> Bool {
       and (now.night.minutes < was.night.minutes or now.night.falls <= was.night.falls)
   }
 
-  if app.night.phase() is not :home {
+  if playthrough.night.phase() is not :home {
     @lost += 1
     return false
   }
 
   @won += 1
-  if @best is some(best) and not beats(app.night, best.night) { return false }
-  @best = Frozen.of(copy app)
+  if @best is some(best) and not beats(playthrough.night, best.night) { return false }
+  @best = Frozen.of(copy playthrough)
   true
 }
 
 // Whether `after` is `before` with this night counted once, and kept if it's the best.
-pub spec fn is_entered(before: Diary, app: App, after: Diary) -> Bool {
-  spec wins = if app.night.phase() is :home { 1 } else { 0 }
+pub spec fn is_entered(before: Diary, playthrough: Playthrough, after: Diary) -> Bool {
+  spec wins = if playthrough.night.phase() is :home { 1 } else { 0 }
   after.won == before.won + wins
     and after.lost == before.lost + 1 - wins
-    and if is_better(app.night, before) {
-      after.best is some(best) and best.value == app
+    and if is_better(playthrough.night, before) {
+      after.best is some(best) and best.value == playthrough
     } else {
       after.best == before.best
     }

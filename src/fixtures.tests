@@ -1,7 +1,7 @@
 // The starting points that several modules' tests share.
-import ./app { App, Command }
 import ./game { Game }
 import ./grid { Point }
+import ./playthrough { Command, Playthrough }
 import ./streets
 import ./town { Street, Town }
 import ./walks { commands_for }
@@ -15,10 +15,10 @@ pub fn quay() -> Town {
 }
 
 // Plays these commands from the start of a night.
-pub fn after(commands: [Command]) -> App {
-  var app = App.new(streets.seaside_town())
-  for command in commands { app.obey(command) }
-  app
+pub fn after(commands: [Command]) -> Playthrough {
+  var playthrough = Playthrough.new(streets.seaside_town())
+  for command in commands { playthrough.obey(command) }
+  playthrough
 }
 
 // Plays these keys from the start of a first night.

@@ -1,11 +1,11 @@
 // The keys that a card suggests when its leg would tip the chair. gait.tests has the search for
 // them.
-import ./app { App, Command }
 import ./chair { Move }
 import ./fixtures { after }
 import ./grid { Point }
 import ./planner
 import ./player { Player, arrow, read_card }
+import ./playthrough { Command, Playthrough }
 import ./pose { Leg }
 import ./walks { walk, with_arrows }
 
@@ -21,35 +21,38 @@ table key_named(name: Char) -> Str {
 
 // Types the keys that a leg's card suggests, in a copy of the game, and then lifts that leg.
 // Returns what the card suggested.
-pub fn follow_advice(app: App, screen: Str, leg: Leg) -> List<Text> {
+pub fn follow_advice(playthrough: Playthrough, screen: Str, leg: Leg) -> List<Text> {
   card = read_card(screen, leg)
   if card.verdict != "TIPS" or card.title.ends_with("place") {
     expect card.advice == ""
     return []
   }
 
-  expect (card.advice == "pinned") == not can_be_freed(app, leg)
+  expect (card.advice == "pinned") == not can_be_freed(playthrough, leg)
   if card.advice == "pinned" { return [card.advice] }
 
   names = card.advice.strip_prefix("try ") else panic("a card says {card.advice}")
-  var player = Player.resuming(app), followed: List<Text> = [card.advice]
+  var player = Player.resuming(playthrough), followed: List<Text> = [card.advice]
   adjusted = player.press(names.trim_suffix("…").char_list().map(name => key_named(name)).join(""))
 
   // A shift went under the table.
   if player.night().phase() is :home { return followed }
-  if names.ends_with("…") { return followed + follow_advice(player.app(), adjusted, leg) }
+  if names.ends_with("…") {
+    return followed + follow_advice(player.playthrough(), adjusted, leg)
+  }
 
   expect read_card(adjusted, leg).verdict == "holds"
   _ = player.press(card.title[..1])
   expect player.night().chair.pose.lifted == some(leg)
-  expect player.night().falls == app.night.falls
+  expect player.night().falls == playthrough.night.falls
   followed
 }
 
 // Tries every stance that shifts and braces lead to.
-fn can_be_freed(app: App, leg: Leg) -> Bool {
-  town = app.night.town
-  planner.adjusted(app.night.chair, town).any(each => each.attempt(town, :lift(leg)) is :stands(_))
+fn can_be_freed(playthrough: Playthrough, leg: Leg) -> Bool {
+  town = playthrough.night.town
+  planner.adjusted(playthrough.night.chair, town)
+    .any(each => each.attempt(town, :lift(leg)) is :stands(_))
 }
 
 test "a card suggests free shifts before a brace, and one brace before two" {
@@ -108,14 +111,16 @@ test "a suggestion that's too long for its card says so, and the card then shows
   for move in moves { _ = player.press(player.keys_for(move)) }
 
   screen = player.press("")
-  expect follow_advice(player.app(), screen, :north_east) == ["try ↑←←…", "try E↓"]
+  expect follow_advice(player.playthrough(), screen, :north_east) == ["try ↑←←…", "try E↓"]
 }
 
 test "all along a walk, the keys that a card suggests make its leg hold" {
   set_time_limit(300s)
   var player = Player.new(), screen = player.press(""), followed = List<Text>()
   for move in planner.plan_night(player.night().town) {
-    for leg in Leg.all { followed.append(follow_advice(player.app(), screen, leg)) }
+    for leg in Leg.all {
+      followed.append(follow_advice(player.playthrough(), screen, leg))
+    }
 
     screen = player.press(player.keys_for(move))
   }

@@ -1,8 +1,8 @@
 // Keeps a game in a folder, and keeps other games out of that folder.
 import file_changes { Snapshot }
 import io
-import ./app { App }
 import ./game { Game }
+import ./playthrough { Playthrough }
 import ./save_file { Written }
 import ./town { Town }
 
@@ -32,7 +32,7 @@ pub type Keeper {
 
 // Takes the folder, and returns the game that's saved there, or a new one. It saves nothing.
 pub fn Keeper.open(take path: Path, town: Town) -> (Keeper, Game) fails Trouble {
-  new_game = Game.new(App.new(copy town))
+  new_game = Game.new(Playthrough.new(copy town))
   hold = take_folder(path) catch e {
     if e.reason is :busy { fail Trouble.in_use }
     if is_folder(path) { fail Trouble.unreadable }

@@ -1,6 +1,6 @@
 import file_details { chmod }
 import system { FakeDisk }
-import ./app { Command }
+import ./playthrough { Command }
 import ./streets
 import ./walks { commands_for, oversleep, walk }
 
@@ -116,7 +116,7 @@ test "however little of a late walk fits on the disk, its night isn't counted ag
   game = run.kill()
 
   var restored = Run.new().kill()
-  expect if is_saved { restored == game } else { not restored.app.differs_from_new() }
+  expect if is_saved { restored == game } else { not restored.playthrough.differs_from_new() }
   restored.start_another()
   expect restored.diary.lost == 1
 }
@@ -181,7 +181,7 @@ test "a power cut doesn't lose a night that has ended, or one that was closed" {
   Disk.restart(each(0..10))
   restored = Run.new().kill()
   expect restored.diary == game.diary
-    and restored.app.night.minutes == if is_closed { 1 } else { 0 }
+    and restored.playthrough.night.minutes == if is_closed { 1 } else { 0 }
 }
 
 test "a power cut doesn't take a late walk back to before opening time" {
@@ -242,11 +242,12 @@ fn Run.keep_despite(edit self, fault: Fault?) -> Bool {
 }
 
 fn folder_holds(game: Game) -> Bool {
-  saved = save_file.read(game.app.night.town, saved_bytes() else return false) catch _ {
+  saved = save_file.read(game.playthrough.night.town, saved_bytes() else return false) catch _ {
     return false
   }
 
-  saved.diary == game.diary and (saved.app == game.app or game.app.night.is_over())
+  saved.diary == game.diary
+    and (saved.playthrough == game.playthrough or game.playthrough.night.is_over())
 }
 
 test "whatever is done to the save, the game only writes over its own, and knows if it's saved" (

@@ -1,8 +1,8 @@
 // What each key does, and what does nothing.
 import server/scenarios
-import ./app { Command }
 import ./machine { Screen, on_a_machine, press, saved_bytes, screen_of, start_at }
 import ./player { Player, read_message }
+import ./playthrough { Command }
 import ./walks { with_arrows }
 
 // README.md's table of keys, by what a terminal may send for each.
@@ -31,10 +31,10 @@ test "each key gives its command however a terminal sends it, and no other byte 
   _ = player.press(with_arrows(each(">qq", ">q", "q")))
 
   bytes = each(keys)
-  var expected = copy player.app()
+  var expected = copy player.playthrough()
   if command_sent_as(bytes) is some(command) { expected.obey(command) }
   _ = player.press(bytes)
-  expect player.app().notice == expected.notice and player.night() == expected.night
+  expect player.playthrough().notice == expected.notice and player.night() == expected.night
 }
 
 test "Ctrl-H takes back a step as Backspace does, and a plain H does nothing" {
@@ -45,7 +45,7 @@ test "Ctrl-H takes back a step as Backspace does, and a plain H does nothing" {
   screen = player.press("\x08")
   expect read_message(screen) == "The chair takes back a step. The clock doesn't."
   expect screen.contains("23:01")
-  expect player.app().shown_pose().feet == Player.new().app().shown_pose().feet
+  expect player.playthrough().shown_pose().feet == Player.new().playthrough().shown_pose().feet
 }
 
 test "Alt-G and Alt-Y do nothing, and Esc and then G give up" with scenarios {

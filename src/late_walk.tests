@@ -88,7 +88,7 @@ test "after K, Z takes back a step from before 07:00" {
   var player = caught_out("q ".repeat(19), 712), on_time = Player.new()
   _ = on_time.press(with_arrows(walk[..710]))
   expect player.header_after("kz") == "The Cafe Terrace late 07:00"
-  expect player.app().shown_pose() == on_time.app().shown_pose()
+  expect player.playthrough().shown_pose() == on_time.playthrough().shown_pose()
   expect read_ending(player.press("")) == ""
 }
 

@@ -7,9 +7,9 @@ import screen_io { ScreenIo }
 import settings
 import terminal
 import extra/term_ui as ui
-import ./app { App }
 import ./game { Game }
 import ./keeper { Keeper }
+import ./playthrough { Playthrough }
 import ./streets
 import ./view { State }
 
@@ -73,7 +73,7 @@ fn main() -> u8 {
       return io.report(1, "chair: {folder.display()}: {trouble.message}")
     }
   } else {
-    (none, Game.new(App.new(town)))
+    (none, Game.new(Playthrough.new(town)))
   }
 
   var state = State.new(game)

@@ -2,13 +2,13 @@
 // shown. It has its own idea of the keys and the layout, so that a slip in the game's shows up.
 import extra/term_ui as ui
 import extra/tui { Frame, Style }
-import ./app { App, Command }
 import ./chair { Move }
 import ./fixtures { game_after }
 import ./game { Game }
 import ./grid { Direction, Point }
 import ./night { Night }
 import ./planner
+import ./playthrough { Command, Playthrough }
 import ./pose { Leg, Pose }
 import ./view { State }
 import ./walks { with_arrows }
@@ -28,7 +28,9 @@ pub fn Player.new(size: (Int, Int) = usual_size) -> Player {
 }
 
 // A night that's under way, with no box open.
-pub fn Player.resuming(take app: App) -> Player { Player.at(view.in_play(Game.new(app))) }
+pub fn Player.resuming(take playthrough: Playthrough) -> Player {
+  Player.at(view.in_play(Game.new(playthrough)))
+}
 
 // A game as the program starts it, with the help or "Carry on?".
 pub fn Player.starting(take game: Game) -> Player { Player.at(State.new(game)) }
@@ -41,9 +43,9 @@ pub fn Player.restart(edit self) -> Text {
   @press("")
 }
 
-pub fn Player.app(self) -> read App { @state.game.app }
+pub fn Player.playthrough(self) -> read Playthrough { @state.game.playthrough }
 
-pub fn Player.night(self) -> read Night { @app().night }
+pub fn Player.night(self) -> read Night { @playthrough().night }
 
 pub fn Player.has_quit(self) -> Bool { @session.has_quit() }
 
@@ -90,7 +92,7 @@ pub fn Player.walk_to_the_sea(edit self) -> List<Pose> {
   way = planner.plan_walk(night.town, night.chair, :surf) else panic("there's no way to the sea")
   var poses = List<Pose>()
   for move in way.moves {
-    if move is :lift(_) { poses.push(@app().shown_pose()) }
+    if move is :lift(_) { poses.push(@playthrough().shown_pose()) }
     _ = @press(@keys_for(move))
   }
 

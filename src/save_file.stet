@@ -8,9 +8,9 @@
 // command, so that a key only costs a few bytes at the end.
 import bytes { Bytes }
 import crc { crc32 }
-import ./app { App, Command }
 import ./diary { Diary }
 import ./game { Game }
+import ./playthrough { Command, Playthrough }
 import ./town { Town }
 
 // `best` has the best night's commands, and `commands` has the unfinished night's.
@@ -48,7 +48,7 @@ pub type Written { pub readonly size: Size, checksum: u32, nights: Int, commands
 
 // A night that's over is in the diary, so the next game starts a new one.
 fn unfinished_commands(game: Game) -> [Command] {
-  if game.app.night.is_over() { [] } else { game.app.commands }
+  if game.playthrough.night.is_over() { [] } else { game.playthrough.commands }
 }
 
 fn page_for(game: Game) -> Page {
@@ -60,24 +60,29 @@ fn page_for(game: Game) -> Page {
 fn game_from(town: Town, page: Page) -> Game? {
   // **Carrying on.** Any game's page is accepted, and gives back its diary and unfinished night.
   claim every game: Game {
-    if game.app.night.town == town and page == page_for(game) {
+    if game.playthrough.night.town == town and page == page_for(game) {
       result is some(restored) and restores(game, restored)
     }
   }
 
-  best: App? = if page.best is some(commands) { try App.replay(town, commands) } else { none }
+  best: Playthrough? = if page.best is some(commands) {
+    try Playthrough.replay(town, commands)
+  } else {
+    none
+  }
+
   diary = try Diary.of(page.won, page.lost, best)
-  app = try App.replay(town, page.commands)
-  if app.night.is_late_walk and diary.lost == 0 { return none }
-  if app.night.is_over() { none } else { Game.new(app, diary) }
+  playthrough = try Playthrough.replay(town, page.commands)
+  if playthrough.night.is_late_walk and diary.lost == 0 { return none }
+  if playthrough.night.is_over() { none } else { Game.new(playthrough, diary) }
 }
 
 spec fn restores(game: Game, restored: Game) -> Bool {
   restored.diary == game.diary
-    and if game.app.night.is_over() {
-      restored.app.commands.is_empty()
+    and if game.playthrough.night.is_over() {
+      restored.playthrough.commands.is_empty()
     } else {
-      restored.app == game.app
+      restored.playthrough == game.playthrough
     }
 }
 

@@ -32,7 +32,12 @@ fn Kept.press(edit self, keys: Str) {
 fn Kept.expect_to_read_back(self) {
   restored = read_back(@file)
   expect restored.diary == @game.diary
-  expect restored.app == if @game.app.night.is_over() { game_after("").app } else { @game.app }
+  expect restored.playthrough
+    == if @game.playthrough.night.is_over() {
+      game_after("").playthrough
+    } else {
+      @game.playthrough
+    }
 }
 
 type Step = obey(Command) | fall_often | walk_late | start_another | save
@@ -63,7 +68,7 @@ test "a file reads back all along a walk, and then holds the best night" {
     kept.expect_to_read_back()
   }
 
-  expect read_back(kept.file).diary.targets() == kept.game.app.night.stamps
+  expect read_back(kept.file).diary.targets() == kept.game.playthrough.night.stamps
 }
 
 test "each command is saved by adding one entry" {
@@ -71,7 +76,7 @@ test "each command is saved by adding one entry" {
   before = copy kept.file
   kept.press("er ^v<>zqzwzazsz")
   expect kept.file.starts_with(before)
-    and kept.file.size == before.size + (kept.game.app.commands.size - 3) * entry_size
+    and kept.file.size == before.size + (kept.game.playthrough.commands.size - 3) * entry_size
   kept.expect_to_read_back()
 }
 
@@ -109,7 +114,8 @@ test "a page that's cut short is damage, and so is junk" {
 test "an entry that's cut short is a key that wasn't saved" {
   var kept = Kept.new(game_after(""))
   kept.press(">qq")
-  expect read_back(kept.file[..kept.file.size - each(1..entry_size)]).app == game_after(">q").app
+  expect read_back(kept.file[..kept.file.size - each(1..entry_size)]).playthrough
+    == game_after(">q").playthrough
 }
 
 // Returns a file that isn't damaged, whatever it says.
@@ -150,7 +156,7 @@ test "any page is either refused or read as it stands" (page: Page) {
     return
   }
 
-  expect game.app.commands == page.commands and game.diary.lost == page.lost
+  expect game.playthrough.commands == page.commands and game.diary.lost == page.lost
   game.start_another()
   _ = write(game)
 }

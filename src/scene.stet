@@ -1,8 +1,8 @@
 // Draws the map: the ground, the patch that the supports hold up, the chair and the cat.
 import colors { ColorSupport }
 import extra/tui { Color, Frame, Style }
-import ./app { App }
 import ./grid { Point }
+import ./playthrough { Playthrough }
 import ./pose { Leg, Pose }
 import ./scenery { cell_at, cell_height, cell_width, glyph_at, spot_of }
 import ./town { Town }
@@ -27,12 +27,12 @@ const seat_outline = ["╭─────────╮", "│         │", "�
 // `corner` is the spot at the top left of the frame. A spot is a character of the whole town's map.
 data Scene { town: read Town, pose: Pose, has_fallen: Bool, corner: Point, palette: ColorSupport }
 
-pub fn draw(edit frame: Frame, app: App, palette: ColorSupport) {
+pub fn draw(edit frame: Frame, playthrough: Playthrough, palette: ColorSupport) {
   scene = Scene {
-    town: app.night.town,
-    pose: app.shown_pose(),
-    has_fallen: app.has_fallen(),
-    corner: view_corner(app, frame.columns, frame.rows),
+    town: playthrough.night.town,
+    pose: playthrough.shown_pose(),
+    has_fallen: playthrough.has_fallen(),
+    corner: view_corner(playthrough, frame.columns, frame.rows),
     palette,
   }
 
@@ -41,25 +41,25 @@ pub fn draw(edit frame: Frame, app: App, palette: ColorSupport) {
   scene.draw_brace(edit frame)
   for leg in Leg.all { scene.draw_leg(edit frame, leg) }
   scene.draw_cat(edit frame)
-  if not app.has_fallen() {
-    for cell in app.night.chair.footholds(scene.town) {
+  if not playthrough.has_fallen() {
+    for cell in playthrough.night.chair.footholds(scene.town) {
       scene.put_mark(edit frame, spot_of(cell), "○", raised)
     }
   }
 
   // The lifted foot comes last, since it can be over another.
   for leg in Leg.all.sorted_by(each => scene.pose.lifted == some(each)) {
-    scene.draw_foot(edit frame, leg, foot_color(app, leg))
+    scene.draw_foot(edit frame, leg, foot_color(playthrough, leg))
   }
 
   scene.draw_weight(edit frame)
 }
 
 // The view follows the feet, with more room ahead than behind, and stops at the town's edges.
-fn view_corner(app: App, columns: Size, rows: Size) -> Point {
-  town = app.night.town
-  middle = spot_of(app.anchor)
-  x = middle.x / Leg.all.size + app.heading().step.x * columns / 10 - columns / 2
+fn view_corner(playthrough: Playthrough, columns: Size, rows: Size) -> Point {
+  town = playthrough.night.town
+  middle = spot_of(playthrough.anchor)
+  x = middle.x / Leg.all.size + playthrough.heading().step.x * columns / 10 - columns / 2
   y = middle.y / Leg.all.size - rows / 2
   Point {
     x: max(min(x, town.width() * cell_width - 1 - columns), -1),
@@ -67,14 +67,14 @@ fn view_corner(app: App, columns: Size, rows: Size) -> Point {
   }
 }
 
-fn foot_color(app: App, leg: Leg) -> Color {
-  pose = app.shown_pose()
+fn foot_color(playthrough: Playthrough, leg: Leg) -> Color {
+  pose = playthrough.shown_pose()
   if pose.lifted is some(lifted) {
     return if lifted == leg { raised } else { wood }
   }
 
-  if app.has_fallen() { return wood }
-  if app.night.forecast(:lift(leg)) is :stands(_) { good } else { bad }
+  if playthrough.has_fallen() { return wood }
+  if playthrough.night.forecast(:lift(leg)) is :stands(_) { good } else { bad }
 }
 
 fn Scene.draw_ground(self, edit frame: Frame) {

@@ -1,9 +1,9 @@
 import extra/tui
 import server/scenarios
-import ./app { Command }
 import ./fixtures { after }
 import ./grid { Direction }
 import ./main
+import ./playthrough { Command }
 import ./town { Ground }
 import ./walks { commands_for, walk, with_arrows }
 
@@ -96,10 +96,10 @@ fn shown_by(output: Str) -> List<List<(Char, Style)>> {
 const map_size = (53, 19)
 
 // Checks what the help says against a map that's shown in 16 colors.
-fn expect_help_to_be_true(app: App, rows: [List<(Char, Style)>]) {
-  (town, pose) = (app.night.town, app.shown_pose())
-  corner = view_corner(app, map_size.0, map_size.1)
-  scene = Scene { town, pose, has_fallen: app.has_fallen(), corner, palette: :ansi16 }
+fn expect_help_to_be_true(playthrough: Playthrough, rows: [List<(Char, Style)>]) {
+  (town, pose) = (playthrough.night.town, playthrough.shown_pose())
+  corner = view_corner(playthrough, map_size.0, map_size.1)
+  scene = Scene { town, pose, has_fallen: playthrough.has_fallen(), corner, palette: :ansi16 }
   cat = spot_of(pose.seat.plus(pose.cat.offset()))
   for y in 0..map_size.1 {
     for x in 0..map_size.0 {
@@ -114,9 +114,12 @@ fn expect_help_to_be_true(app: App, rows: [List<(Char, Style)>]) {
 
       // A foothold's own marks show, and so does the chair over it.
       (char, style) = rows[y][x]
-      if ground.holds_foot and not app.has_fallen() { expect char == ' ' or style.color != paper }
+      if ground.holds_foot and not playthrough.has_fallen() {
+        expect char == ' ' or style.color != paper
+      }
+
       if scene.is_supported(spot) {
-        (bright, dark) = if app.has_fallen() {
+        (bright, dark) = if playthrough.has_fallen() {
           (Color.numbered(9), Color.red)
         } else {
           (Color.numbered(10), Color.green)
@@ -144,9 +147,9 @@ test "with TERM=xterm, nothing black holds a foot, and the patch is green" with 
   })
 }
 
-fn shown_in_16_colors(app: App) -> List<List<(Char, Style)>> {
+fn shown_in_16_colors(playthrough: Playthrough) -> List<List<(Char, Style)>> {
   var frame = Frame.new(map_size), display = tui.Display.new(tui.Modes { palette: :ansi16 })
-  draw(edit frame, app, :ansi16)
+  draw(edit frame, playthrough, :ansi16)
   shown_by(display.draw(frame))
 }
 
@@ -160,7 +163,10 @@ test "in 16 colors the help is true all along a walk, and after any lift or fall
     var lifter = copy walker
     lifter.obey(:leg(Leg.all[index / 4 % Leg.all.size]))
     if lifter.has_fallen() { falls += 1 }
-    for app in [walker, lifter] { expect_help_to_be_true(app, shown_in_16_colors(app)) }
+    for playthrough in [walker, lifter] {
+      expect_help_to_be_true(playthrough, shown_in_16_colors(playthrough))
+    }
+
     for cell in walker.shown_pose().seat.square_around(3) {
       seen.add(walker.night.town.ground(cell).name)
     }

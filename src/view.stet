@@ -2,11 +2,11 @@
 import colors { ColorSupport }
 import extra/term_ui as ui
 import extra/tui { Frame, Key, Style }
-import ./app { App, Command }
 import ./cards
 import ./dialogs { is_letter_pressed }
 import ./game { Game }
 import ./night { night_minutes, time_after }
+import ./playthrough { Command, Playthrough }
 import ./scene
 import ./scenery { cell_height }
 import ./words
@@ -43,7 +43,7 @@ type Dialog = help | carry_on | confirm_quit | diary
 pub type State { pub readonly game: Game, dialog: Dialog? }
 
 pub fn State.new(take game: Game) -> State {
-  if game.app.differs_from_new() { return State { game, dialog: :carry_on } }
+  if game.playthrough.differs_from_new() { return State { game, dialog: :carry_on } }
 
   // Keys that came to nothing may still have left a message.
   game.start_another()
@@ -68,10 +68,10 @@ pub fn show(edit state: State, is_saved: Bool, palette: ColorSupport) {
     show_night(state.game, is_saved, palette, rows)
     match state.dialog {
       some(:help) => if dialogs.help() { state.dialog = none }
-      some(:carry_on) => state.resolve(dialogs.carry_on(state.game.app.night))
+      some(:carry_on) => state.resolve(dialogs.carry_on(state.game.playthrough.night))
       some(:confirm_quit) => state.resolve(dialogs.confirm_quit(is_saved))
       some(:diary) => if dialogs.diary(state.game) { state.dialog = none }
-      none if state.game.app.night.is_over() => match dialogs.ending(state.game) {
+      none if state.game.playthrough.night.is_over() => match dialogs.ending(state.game) {
         some(:another_night) => state.game.start_another()
         some(:diary) => state.dialog = :diary
         some(:keep_walking) => state.game.obey(:keep_walking)
@@ -101,18 +101,18 @@ fn handle_keys(edit game: Game) {
 }
 
 fn show_night(game: Game, is_saved: Bool, palette: ColorSupport, rows: Size) {
-  app = game.app
+  playthrough = game.playthrough
   header(game, is_saved)
-  ui.canvas(height: :fixed(1), (edit frame) => draw_route(edit frame, app))
+  ui.canvas(height: :fixed(1), (edit frame) => draw_route(edit frame, playthrough))
 
   // The two rows above the map and the three below it keep their size.
-  map_rows = min(rows - 5, app.night.town.depth() * cell_height)
+  map_rows = min(rows - 5, playthrough.night.town.depth() * cell_height)
   ui.row(height: :fixed(map_rows), gap: 1, () => {
-    ui.canvas((edit frame) => scene.draw(edit frame, app, palette))
-    ui.column(width: :fixed(cards.width), () => side_panel(app))
+    ui.canvas((edit frame) => scene.draw(edit frame, playthrough, palette))
+    ui.column(width: :fixed(cards.width), () => side_panel(playthrough))
   })
 
-  (text, tone) = words.message(app)
+  (text, tone) = words.message(playthrough)
   ui.column(height: :fixed(2), () => ui.text(text, style: style_for(tone)))
   ui.label(key_line, style: Style { dim: true })
 }
@@ -124,7 +124,7 @@ table style_for(tone: words.Tone) -> Style {
 }
 
 fn header(game: Game, is_saved: Bool) {
-  night = game.app.night
+  night = game.playthrough.night
   is_urgent = night.minutes >= night_minutes - last_minutes
   ui.row(gap: 2, () => {
     ui.label("A Chair Steps Out", style: Style { bold: true })
@@ -147,24 +147,24 @@ fn header(game: Game, is_saved: Bool) {
 }
 
 // Draws the way from the table to the sea as a line, with the chair on it.
-fn draw_route(edit frame: Frame, app: App) {
-  town = app.night.town
+fn draw_route(edit frame: Frame, playthrough: Playthrough) {
+  town = playthrough.night.town
   sea = town.cells_of(:surf).first() else panic("the town has no sea")
   (start, length) = ("table ".size, frame.columns - "table ".size - " sea".size)
   frame.put(0, 0, "table {"┄".repeat(max(length, 0))} sea", Style { dim: true })
 
-  walked = (app.night.chair.pose.seat.x - town.home().x).clamp(0, sea.x - town.home().x)
-  marker = if app.night.has_seen_sea { "‹h" } else { "h›" }
+  walked = (playthrough.night.chair.pose.seat.x - town.home().x).clamp(0, sea.x - town.home().x)
+  marker = if playthrough.night.has_seen_sea { "‹h" } else { "h›" }
   frame.put(start + walked * (length - 2) / (sea.x - town.home().x), 0, marker, Style {
     color: :yellow,
     bold: true,
   })
 }
 
-fn side_panel(app: App) {
-  ui.canvas(height: :fixed(cards.height), (edit frame) => cards.draw(edit frame, app))
+fn side_panel(playthrough: Playthrough) {
+  ui.canvas(height: :fixed(cards.height), (edit frame) => cards.draw(edit frame, playthrough))
   ui.label(" o cat now   @ cat next", style: Style { dim: true })
   ui.label(" ◆ must stay on the green", style: Style { dim: true })
   ui.label("")
-  ui.label(" {words.brace_status(app)}", style: Style { color: :cyan, bold: true })
+  ui.label(" {words.brace_status(playthrough)}", style: Style { color: :cyan, bold: true })
 }

@@ -39,9 +39,9 @@ test "a screen of any size can be drawn" (columns: u8, rows: u8) {
   expect Player.new((Int(columns), Int(rows))).press("").lines().size <= rows
 }
 
-fn expect_whole_chair_in_view(app: App, screen: Str) {
-  pose = app.shown_pose()
-  expect pose.seat.square_around(1).all(cell => not app.night.town.ground(cell).is_solid)
+fn expect_whole_chair_in_view(playthrough: Playthrough, screen: Str) {
+  pose = playthrough.shown_pose()
+  expect pose.seat.square_around(1).all(cell => not playthrough.night.town.ground(cell).is_solid)
   expect screen.count("◆") >= 2  // One is in the legend.
 
   // Only the lifted foot can hide another, and only the weight can cover a foot's letter.
@@ -63,16 +63,16 @@ test "wherever the player strays, the cards are right and the chair is in view" 
   var guide = Player.new(), rng = random.new(1), tipping_places = 0
   for index, move in planner.plan_night(guide.night().town) {
     if index % 8 == 0 {
-      var player = Player.resuming(guide.app())
+      var player = Player.resuming(guide.playthrough())
       for _ in 0..30 {
         player.obey(commands[rng.below(commands.size)])
         player.obey(:get_up)
         if player.night().is_over() { break }
 
         screen = player.press("")
-        expect_no_surprises(player.app(), screen)
-        for leg in Leg.all { _ = follow_advice(player.app(), screen, leg) }
-        expect_whole_chair_in_view(player.app(), screen)
+        expect_no_surprises(player.playthrough(), screen)
+        for leg in Leg.all { _ = follow_advice(player.playthrough(), screen, leg) }
+        expect_whole_chair_in_view(player.playthrough(), screen)
         if player.night().forecast(:place) is :tips(_) { tipping_places += 1 }
       }
     }
@@ -91,7 +91,7 @@ test "Z retraces a whole walk from the sea, a step at a time, and the clock stay
   for pose in reverse poses {
     screen = player.press("z")
     expect screen.contains("takes back a step") and screen.contains(clock)
-    expect player.app().shown_pose() == pose and not player.night().has_seen_sea
+    expect player.playthrough().shown_pose() == pose and not player.night().has_seen_sea
     expect Leg.all.any(leg => read_card(screen, leg).verdict == "holds")
   }
 

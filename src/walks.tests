@@ -1,4 +1,4 @@
-import ./app { Command }
+import ./playthrough { Command }
 
 // Falls at the table, the last of which ends at 07:00.
 pub const oversleep = "q ".repeat(31) + "q"

@@ -1,27 +1,27 @@
 // What the game says under the map.
-import ./app { App, Notice }
 import ./chair { Chair, Refusal }
 import ./diary { Diary }
 import ./gait
 import ./night { Night, fall_minutes }
+import ./playthrough { Notice, Playthrough }
 import ./pose { Leg }
 import ./scene { key_of }
 import ./town { Town }
 
 pub type Tone = calm | glad | worried
 
-pub fn message(app: App) -> (Text, Tone) {
-  if app.night.is_over() { return ("", :calm) }
-  if app.notice is some(notice) { return about_notice(notice) }
+pub fn message(playthrough: Playthrough) -> (Text, Tone) {
+  if playthrough.night.is_over() { return ("", :calm) }
+  if playthrough.notice is some(notice) { return about_notice(notice) }
 
-  (town, pose) = (app.night.town, app.night.chair.pose)
-  if pose.lifted is some(leg) { return about_lifted_foot(app.night.chair, town, leg) }
-  if gait.is_stuck(app.night.chair, town) {
+  (town, pose) = (playthrough.night.town, playthrough.night.chair.pose)
+  if pose.lifted is some(leg) { return about_lifted_foot(playthrough.night.chair, town, leg) }
+  if gait.is_stuck(playthrough.night.chair, town) {
     return ("Every leg is pinned. Press Z to take back a step.", :worried)
   }
 
   street = town.street_at(pose.seat.x)
-  (if app.night.has_seen_sea { street.advice_home } else { street.advice }, :calm)
+  (if playthrough.night.has_seen_sea { street.advice_home } else { street.advice }, :calm)
 }
 
 fn about_lifted_foot(chair: Chair, town: Town, leg: Leg) -> (Text, Tone) {
@@ -72,8 +72,8 @@ fn about_refusal(reason: Refusal) -> Text {
 }
 
 // Says what the chair is braced on, or what it could be.
-pub fn brace_status(app: App) -> Str {
-  (town, pose) = (app.night.town, app.night.chair.pose)
+pub fn brace_status(playthrough: Playthrough) -> Str {
+  (town, pose) = (playthrough.night.town, playthrough.night.chair.pose)
   match pose.brace {
     some(:lean(_)) => "Leaning on the wall"
     some(:hook(_)) => "Hooked on the railing"

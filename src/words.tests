@@ -65,7 +65,7 @@ test "a foot with nowhere to stand says so wherever it's aimed, and Z puts it ba
   expect screen.contains("23:44") and read_card(screen, :north_east).verdict == "TIPS"
   expect read_message(screen) == nowhere_to_stand
   expect read_message(player.press(arrow(:west))) == nowhere_to_stand
-  expect player.press("z").contains("23:44") and player.app().shown_pose().lifted is none
+  expect player.press("z").contains("23:44") and player.playthrough().shown_pose().lifted is none
 }
 
 test "placing a foot with nowhere to stand is still a fall, and the warning then comes back" {
@@ -73,7 +73,7 @@ test "placing a foot with nowhere to stand is still a fall, and the warning then
   screen = player.press(with_arrows(walk[..152] + "ssvww"))
   expect screen.contains("Over it goes!") and screen.contains("23:59")
   expect read_message(player.press(" ")) == nowhere_to_stand
-  expect player.app().shown_pose().lifted == some(:north_east)
+  expect player.playthrough().shown_pose().lifted == some(:north_east)
 }
 
 test "a foot that's over its only safe foothold isn't offered another" {
@@ -95,8 +95,8 @@ test "a foot with several footholds is offered another" {
 }
 
 // Returns the game in each pose that the arrows alone lead to. They shift the seat or aim a foot.
-fn after_any_arrows(start: App) -> List<App> {
-  var found: List<App> = [start], index = 0
+fn after_any_arrows(start: Playthrough) -> List<Playthrough> {
+  var found: List<Playthrough> = [start], index = 0
   while index < found.size {
     for direction in Direction.all {
       var next = copy found[index]
@@ -112,8 +112,8 @@ fn after_any_arrows(start: App) -> List<App> {
 
 // Aims the lifted foot everywhere and presses its key, in copies of the game, and compares what
 // happens with the message at each aim. Returns how many of the aims were safe.
-fn expect_true_offers(app: App, leg: Leg) -> Size {
-  aims = after_any_arrows(app)
+fn expect_true_offers(playthrough: Playthrough, leg: Leg) -> Size {
+  aims = after_any_arrows(playthrough)
   is_safe = aims.map(aim => {
     var placed = copy aim
     placed.obey(:leg(leg))
@@ -140,12 +140,12 @@ test "all along a walk, the message offers a lifted foot just the footholds that
   var guide = Player.new(), safe_counts = List<Size>()
   for move in planner.plan_night(guide.night().town) {
     if move is :lift(_) {
-      for stance in after_any_arrows(guide.app()) {
+      for stance in after_any_arrows(guide.playthrough()) {
         for leg in Leg.all {
-          var app = copy stance
-          app.obey(:leg(leg))
-          if app.night.chair.pose.lifted is not none {
-            safe_counts.push(expect_true_offers(app, leg))
+          var playthrough = copy stance
+          playthrough.obey(:leg(leg))
+          if playthrough.night.chair.pose.lifted is not none {
+            safe_counts.push(expect_true_offers(playthrough, leg))
           }
         }
       }

@@ -18,8 +18,9 @@ test "an arrow shifts the seat, or aims the foot if one is up" {
 
 test "another leg's key doesn't disturb the foot that's being aimed" {
   aiming: List<Command> = [:arrow(:east), :leg(:north_west), :arrow(:south)]
-  app = after(aiming + [:leg(:south_west)])
-  expect app.notice == some(:refused(:leg_is_up)) and app.night == after(aiming).night
+  playthrough = after(aiming + [:leg(:south_west)])
+  expect playthrough.notice == some(:refused(:leg_is_up))
+    and playthrough.night == after(aiming).night
 }
 
 test "a fallen chair does nothing until it gets up" {
@@ -30,13 +31,13 @@ test "a fallen chair does nothing until it gets up" {
 }
 
 test "nothing moves after opening time" {
-  var app = after([])
+  var playthrough = after([])
   for _ in 0..40 {
-    app.obey(:leg(:north_west))
-    app.obey(:get_up)
+    playthrough.obey(:leg(:north_west))
+    playthrough.obey(:get_up)
   }
 
-  expect app.night.phase() == :opening_time and app.night.falls == 32
+  expect playthrough.night.phase() == :opening_time and playthrough.night.falls == 32
 }
 
 test "a chair that keeps walking after a fall is still fallen" {
@@ -53,13 +54,13 @@ test "only a night that's at opening time can keep walking" {
 test "whatever is done, taking steps back leads to the stance that the night began in" (
   commands: List<Command>,
 ) {
-  var app = after(commands)
-  if app.night.is_over() { return }
+  var playthrough = after(commands)
+  if playthrough.night.is_over() { return }
 
-  app.obey(:get_up)
-  while app.notice != some(:nothing_to_take_back) { app.obey(:take_back) }
-  expect app.night.chair.pose.feet == after([]).night.chair.pose.feet
-  expect not gait.is_stuck(app.night.chair, app.night.town)
+  playthrough.obey(:get_up)
+  while playthrough.notice != some(:nothing_to_take_back) { playthrough.obey(:take_back) }
+  expect playthrough.night.chair.pose.feet == after([]).night.chair.pose.feet
+  expect not gait.is_stuck(playthrough.night.chair, playthrough.night.town)
 }
 
 fn stamps_after(keys: Str) -> Text {

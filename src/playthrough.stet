@@ -1,4 +1,5 @@
-// What the player can do, and what the interface remembers between keys.
+// One night as the player plays it. A Night only knows moves, and a Playthrough adds the commands
+// that made them, and what the screen remembers between keys.
 import ./chair { Move, Outcome, Refusal }
 import ./gait
 import ./grid { Direction, Point }
@@ -14,92 +15,94 @@ pub type Command = leg(Leg) | arrow(Direction) | lean | hook | take_back | get_u
 // What came of the last command, if it's worth saying.
 pub type Notice = refused(Refusal) | fell(Pose) | reached_the_sea | took_back | nothing_to_take_back
 
-pub type App {
+pub type Playthrough {
   pub readonly night: Night,
   pub readonly notice: Notice? = none,
   // The sum of the feet's cells when all four were last down. The map is centered on their average,
   // so it stays still while the seat shifts or a foot is aimed.
   pub readonly anchor: Point,
-  // Every command that has been obeyed tonight, which is how a night is saved.
+  // Every command that has been obeyed so far, which is how a night is saved.
   pub readonly commands: List<Command> = [],
 }
 
-pub fn App.new(take town: Town) -> App {
+pub fn Playthrough.new(take town: Town) -> Playthrough {
   night = Night.new(town)
-  App { anchor: sum_of_feet(night.chair.pose), night }
+  Playthrough { anchor: sum_of_feet(night.chair.pose), night }
 }
 
-// Returns the night that these commands make, or none if it would have ignored one of them.
-pub fn App.replay(town: Town, commands: [Command]) -> App? {
+// Returns the playthrough that these commands make, or none if it would have ignored one of them.
+pub fn Playthrough.replay(town: Town, commands: [Command]) -> Playthrough? {
   claim result
-    == if played(town, commands) is some(app) and app.commands == commands {
-      some(app)
+    == if played(town, commands) is some(playthrough) and playthrough.commands == commands {
+      some(playthrough)
     } else {
       none
     }
 
-  claim if result is some(app) { app.night.town == town and app.is_played() }
-
-  var app = App.new(copy town)
-  for at, command in commands {
-    invariant played(town, commands[..at]) == some(app) and app.night.town == town
-
-    app.obey(command)
+  claim if result is some(playthrough) {
+    playthrough.night.town == town and playthrough.is_played()
   }
 
-  if app.commands == commands { app } else { none }
+  var playthrough = Playthrough.new(copy town)
+  for at, command in commands {
+    invariant played(town, commands[..at]) == some(playthrough) and playthrough.night.town == town
+
+    playthrough.obey(command)
+  }
+
+  if playthrough.commands == commands { playthrough } else { none }
 }
 
-// The night that a player gets by giving these commands from the start, or none after a panic.
-pub spec fn played(town: Town, commands: [Command]) -> App? {
+// What a player gets by giving these commands from the start, or none after a panic.
+pub spec fn played(town: Town, commands: [Command]) -> Playthrough? {
   last = commands.last() else return at_the_start(town)
   after_obeying(try played(town, commands[..commands.size - 1]), last)
 }
 
 // These two are optional so that `played` needn't prove that they can't panic.
-fn at_the_start(town: Town) -> App? { App.new(copy town) }
+fn at_the_start(town: Town) -> Playthrough? { Playthrough.new(copy town) }
 
-fn after_obeying(take app: App, command: Command) -> App? {
-  app.obey(command)
-  app
+fn after_obeying(take playthrough: Playthrough, command: Command) -> Playthrough? {
+  playthrough.obey(command)
+  playthrough
 }
 
-// Whether a night is just what its own commands make.
-pub spec fn App.is_played(self) -> Bool { played(@night.town, @commands) == some(self) }
+// Whether a playthrough is just what its own commands make.
+pub spec fn Playthrough.is_played(self) -> Bool { played(@night.town, @commands) == some(self) }
 
 fn sum_of_feet(pose: Pose) -> Point {
   Point { x: pose.feet.sum(foot => foot.cell.x), y: pose.feet.sum(foot => foot.cell.y) }
 }
 
 // Whether there's anything to carry on with.
-pub fn App.differs_from_new(self) -> Bool { @night != Night.new(copy @night.town) }
+pub fn Playthrough.differs_from_new(self) -> Bool { @night != Night.new(copy @night.town) }
 
-pub fn App.heading(self) -> Direction {
+pub fn Playthrough.heading(self) -> Direction {
   if @night.has_seen_sea { :west } else { :east }
 }
 
 // The pose to draw, which after a fall is the one that the chair fell in.
-pub fn App.shown_pose(self) -> Pose {
+pub fn Playthrough.shown_pose(self) -> Pose {
   if @notice is some(:fell(pose)) { pose } else { @night.chair.pose }
 }
 
-pub fn App.has_fallen(self) -> Bool { @notice is some(:fell(_)) }
+pub fn Playthrough.has_fallen(self) -> Bool { @notice is some(:fell(_)) }
 
 // The move that a leg's key makes. The leg's card forecasts this same move.
-pub fn App.move_for(self, leg: Leg) -> Move {
+pub fn Playthrough.move_for(self, leg: Leg) -> Move {
   claim if @night.chair.pose.lifted == some(leg) { result == :place } else { result == :lift(leg) }
 
   if @night.chair.pose.lifted == some(leg) { :place } else { :lift(leg) }
 }
 
-fn App.ignores(self, command: Command) -> Bool {
+fn Playthrough.ignores(self, command: Command) -> Bool {
   if command is :keep_walking { return @night.phase() is not :opening_time }
 
   // A fallen chair can only get up, so that keys typed ahead can't tip it again.
   @night.is_over() or (@has_fallen() and command != :get_up)
 }
 
-pub fn App.obey(edit self, command: Command) {
+pub fn Playthrough.obey(edit self, command: Command) {
   spec is_ignored = if command is :keep_walking {
     (old @night).phase() is not :opening_time
   } else {
@@ -148,7 +151,7 @@ pub fn App.obey(edit self, command: Command) {
 
 // Whether a move turned out as `forecast` said. After a lift, the foot may also have been aimed,
 // but only at a place where putting it down leaves the chair standing.
-spec fn comes_true(before: App, move: Move, forecast: Outcome, after: App) -> Bool {
+spec fn comes_true(before: Playthrough, move: Move, forecast: Outcome, after: Playthrough) -> Bool {
   (was, now) = (before.night, after.night)
   now.town == was.town and keeps_past(was, move, forecast, now) and match forecast {
     :stands(next) => (now.chair == next
@@ -166,7 +169,7 @@ spec fn comes_true(before: App, move: Move, forecast: Outcome, after: App) -> Bo
   }
 }
 
-spec fn goes_back(before: App, after: App) -> Bool {
+spec fn goes_back(before: Playthrough, after: Playthrough) -> Bool {
   if before.night.has_past() {
     is_step_back(before.night, after.night)
       and after.night.minutes == before.night.minutes
@@ -177,7 +180,7 @@ spec fn goes_back(before: App, after: App) -> Bool {
 }
 
 // **A late walk.** A command has the same result, and takes the same time, as before 07:00.
-pub proof fn late_walk_changes_no_move(on_time: App, late: App, command: Command) {
+pub proof fn late_walk_changes_no_move(on_time: Playthrough, late: Playthrough, command: Command) {
   require is_late_twin(on_time.night, late.night) and on_time.notice == late.notice
 
   claim if after_obeying(on_time, command) is some(a) and after_obeying(late, command) is some(b) {
@@ -189,7 +192,7 @@ pub proof fn late_walk_changes_no_move(on_time: App, late: App, command: Command
   }
 }
 
-fn App.press_leg(edit self, leg: Leg) {
+fn Playthrough.press_leg(edit self, leg: Leg) {
   proved require not @night.is_over()
 
   move = @move_for(leg)
@@ -200,7 +203,7 @@ fn App.press_leg(edit self, leg: Leg) {
   }
 }
 
-fn App.arrow_move(self, direction: Direction) -> Move {
+fn Playthrough.arrow_move(self, direction: Direction) -> Move {
   claim if @night.chair.pose.lifted is some(leg) {
     result is :swing(cell) and is_next_cell(@night.chair.pose.foot(leg).cell, direction, cell)
   } else {
@@ -215,7 +218,7 @@ fn App.arrow_move(self, direction: Direction) -> Move {
   }
 }
 
-fn App.play(edit self, move: Move) {
+fn Playthrough.play(edit self, move: Move) {
   // Otherwise the swing after a lift could panic, and the lift would be undone.
   proved require not @night.is_over()
 
