@@ -1,7 +1,9 @@
-// Keeps a game in a folder, and keeps other games out of that folder.
+// Keeps a game in a folder, and keeps other games out of that folder. own_bytes.stet has the rule
+// for which saves it may write over.
 import file_changes { Snapshot }
 import io
 import ./game { Game }
+import ./own_bytes { OwnBytes }
 import ./playthrough { Playthrough }
 import ./save_file { Written }
 import ./town { Town }
@@ -22,12 +24,9 @@ pub type Keeper {
   path: Path,
   // This is none until the folder has been made.
   hold: Hold? = none,
+  own: OwnBytes = OwnBytes.new(),
   // This is none until a save has succeeded, and again after one has failed.
   written: Written? = none,
-  // What this game last read or wrote in the file.
-  known: List<u8>? = none,
-  // What a write was to leave in the file, until it's known how far that got.
-  intended: List<u8>? = none,
 }
 
 // Takes the folder, and returns the game that's saved there, or a new one. It saves nothing.
@@ -51,7 +50,7 @@ pub fn Keeper.open(take path: Path, town: Town) -> (Keeper, Game) fails Trouble 
     }
   }
 
-  (Keeper { path, hold, known: file }, game)
+  (Keeper { path, hold, own: OwnBytes.new(file) }, game)
 }
 
 fn take_folder(path: Path) -> Hold {
@@ -72,83 +71,79 @@ fn is_folder(path: Path) -> Bool {
 // A key only adds to the file, which outlasts a kill and doesn't wait for the disk. Anything else
 // replaces the file and does wait, so the diary outlasts a power cut too.
 pub fn Keeper.keep(edit self, game: Game) -> Bool {
-  (@add(game) catch _ { false }) or (@replace(game) catch _ { false })
+  // Only a save that succeeded can be added to. So each try uses `written` up, and if it stops
+  // anywhere short of success, the file is replaced as a whole.
+  if @written.take() is some(written) {
+    @written = @add(written, game) catch _ { none }
+  }
+
+  if @written is none {
+    @written = @replace(game) catch _ { none }
+  }
+
+  @written is not none
 }
 
 // Saves the game once more, as a whole, and lets go of the folder. Returns whether it's saved.
 pub fn Keeper.close(take self, game: Game) -> Bool {
   // A disk with no room for a second copy may still hold every key.
   is_kept = @keep(game)
-  (@replace(game) catch _ { false }) or is_kept
+  (@replace(game) catch _ { none }) is not none or is_kept
 }
 
-fn Keeper.add(edit self, game: Game) -> Bool {
-  var written = @written.take() else return false
-  end = written.size
-  entries = written.add(game) else return false
+// Adds the latest keys to the file. Returns none if it has to be replaced instead.
+fn Keeper.add(edit self, take written: Written, game: Game) -> Written? {
+  entries = try written.add(game)
 
   // Even with nothing to add, the file may have been removed or replaced.
-  found = @own_file() else return false
-  if not entries.is_empty() {
-    folder = @folder() else return false
-    file = folder.open_to_write(file_name, create: false)
-    if file.size() != end { return false }
-    @intended = found + entries
-    file.write_at(end, entries)
-    file.close()
-    @known = @intended.take()
-  }
+  found = try @lock_and_read()
+  if entries.is_empty() { return written }
 
-  @written = written
-  true
+  folder = try @folder()
+  file = folder.open_to_write(file_name, create: false)
+  if file.size() != found.size { return none }
+  @own.begin_write(found + entries)
+  file.write_at(found.size, entries)
+  file.close()
+  @own.finish_write()
+  written
 }
 
-fn Keeper.replace(edit self, game: Game) -> Bool {
-  found = Snapshot { bytes: @own_file() }
+fn Keeper.replace(edit self, game: Game) -> Written? {
+  found = Snapshot { bytes: @lock_and_read() }
+  @own.settle(found.bytes)
   (file, written) = save_file.write(game)
-  @intended = file
+  @own.begin_write(file)
   found.replace_if_unchanged("{@path}/{file_name}", file) catch _ {
-    // It may have taken effect all the same.
-    _ = @own_file()
-    return false
+    // Find out now whether it took effect, so that a backup of these bytes isn't taken for it
+    // later.
+    left = @lock_and_read()
+    @own.settle(left)
+    return none
   }
 
-  (@known, @written) = (@intended.take(), written)
-  true
+  @own.finish_write()
+  written
 }
 
 // Takes the folder if it isn't held, and returns the file, or none if there's none. Fails if
 // something else has put it there, and then leaves a new folder free for another game.
-fn Keeper.own_file(edit self) -> List<u8>? {
-  found = if @folder() is some(folder) {
-    @read_own(folder)
-  } else {
-    hold = take_folder(@path)
-    file = @read_own(hold.folder)
-    @hold = hold
-    file
-  }
+fn Keeper.lock_and_read(edit self) -> List<u8>? {
+  if @folder() is some(folder) { return @read_own(folder) }
 
-  if found is not none { @known = found }
-  @intended = none
-  found
+  hold = take_folder(@path)
+  file = @read_own(hold.folder)
+  @hold = hold
+  file
 }
 
-// This goes by the bytes, since a backup can have the save's size, time and inode.
 fn Keeper.read_own(self, folder: io.Folder) -> List<u8>? {
-  longest = max(@known?.size else 0, @intended?.size else 0)
-  found = folder.read(file_name, longest) catch io.Error { reason: :missing, .. } { return none }
-  if @known == some(found) or @intended == some(found) { return found }
-
-  // Adding to the file may have stopped part of the way.
-  if @known is some(before)
-      and @intended is some(after)
-      and found.starts_with(before)
-      and after.starts_with(found) {
-    return found
+  found = folder.read(file_name, @own.max_size()) catch io.Error { reason: :missing, .. } {
+    return none
   }
 
-  fail folder.error(file_name, :changed)
+  if not @own.recognizes(found) { fail folder.error(file_name, :changed) }
+  found
 }
 
 // Returns the folder that's held, unless it has been moved or removed.

@@ -44,7 +44,7 @@ const entry_size = 5
 pub type Flaw = damaged | impossible
 
 // What has been written, as far as adding to it needs to know.
-pub type Written { pub readonly size: Size, checksum: u32, nights: Int, commands: List<Command> }
+pub type Written { checksum: u32, nights: Int, commands: List<Command> }
 
 // A night that's over is in the diary, so the next game starts a new one.
 fn unfinished_commands(game: Game) -> [Command] {
@@ -92,8 +92,7 @@ pub fn write(game: Game) -> (List<u8>, Written) {
   encoded = bytes.encode(page)
   checksum = crc32(0, encoded)
   file = concat([u32(encoded.size).be_bytes(), encoded, checksum.be_bytes()])
-  size = file.size
-  (file, Written { size, checksum, nights: page.won + page.lost, commands: page.commands })
+  (file, Written { checksum, nights: page.won + page.lost, commands: page.commands })
 }
 
 // Returns the entries that bring the file up to date, or none if it has to be written anew.
@@ -117,7 +116,6 @@ pub fn Written.add(edit self, game: Game) -> List<u8>? {
     @commands.push(command)
   }
 
-  @size += entries.size
   entries
 }
 

@@ -18,8 +18,6 @@ fn Kept.catch_up(edit self) {
   } else {
     (@file, @written) = write(@game)
   }
-
-  expect @written.size == @file.size
 }
 
 fn Kept.press(edit self, keys: Str) {
