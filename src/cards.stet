@@ -4,9 +4,10 @@ import ./cat { Cat }
 import ./chair { Move, Refusal }
 import ./gait
 import ./grid { Point }
-import ./playthrough { Playthrough }
+import ./keyboard { key_for }
+import ./playthrough { Command, Playthrough }
 import ./pose { Leg }
-import ./scene { bad, fur, good, key_of }
+import ./scene { bad, fur, good }
 
 const card_width = 13
 const card_height = 7
@@ -29,7 +30,7 @@ pub fn draw(edit frame: Frame, playthrough: Playthrough) {
 
 fn card(playthrough: Playthrough, leg: Leg) -> Frame {
   move = playthrough.move_for(leg)
-  title = "{key_of(leg)} {if move is :place { "place" } else { "lift" }}"
+  title = "{key_for(:leg(leg))} {if move is :place { "place" } else { "lift" }}"
   now = playthrough.night.chair.pose.cat
   if playthrough.has_fallen() or playthrough.night.is_over() { return blank_card(title, "", faint) }
 
@@ -95,19 +96,16 @@ table slide_name(east: Int, south: Int) -> Str {
 // Says which keys would take the weight off a leg.
 fn remedy(playthrough: Playthrough, leg: Leg) -> Text {
   way = gait.way_to_lift(playthrough.night.chair, playthrough.night.town, leg) else return "pinned"
-  keys = way.map(move => key_for(move))
+  keys = way.map(move => key_for(command_for(move)))
   if keys.size <= keys_that_fit { return "try {keys.join("")}" }
   "try {keys[..keys_that_fit - 1].join("")}…"
 }
 
-fn key_for(move: Move) -> Str {
+fn command_for(move: Move) -> Command {
   match move {
-    :shift(:north) => "↑"
-    :shift(:south) => "↓"
-    :shift(:west) => "←"
-    :shift(:east) => "→"
-    :lean => "E"
-    :hook => "R"
+    :shift(direction) => :arrow(direction)
+    :lean => :lean
+    :hook => :hook
     :lift(_) | :swing(_) | :place => panic("a leg's move isn't a remedy")
   }
 }

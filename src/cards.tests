@@ -2,7 +2,6 @@
 import ./fixtures { after }
 import ./planner
 import ./player { Player, letter_of, read_card }
-import ./playthrough { Command }
 
 test "a leg that would tip says so, and where the cat would go, and what to do" {
   expect card(after([]), :north_east).text().lines() == [

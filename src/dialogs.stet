@@ -2,22 +2,13 @@
 import extra/term_ui as ui
 import extra/tui { Style }
 import ./game { Game }
+import ./keyboard { is_letter_pressed, key_help }
 import ./landmarks
 import ./night { Night, fall_minutes, night_minutes, time_after }
 
 const width = 76
 
 const story = "The cafe has closed, and a chair has decided to go and see the sea. Put a foot in the surf, and be back under the table before {time_after(night_minutes)}."
-
-const key_help = """
-    Q W    lift a leg, and then place it. They're laid out as the legs are
-    A S
-    ←↑↓→   shift the seat, or aim the lifted foot
-    E      lean on a wall beside the seat, or stop
-    R      hook a nearby railing, or let go
-    Z      take back a step. The clock doesn't go back
-    D      open the diary, with tonight's times and the ones to beat
-  """
 
 const rules = "The weight ◆ of chair and cat has to stay on the green patch between the supports. Whenever a leg is lifted or placed, the cat slides toward the lowest side, and a lifted corner sags. Each leg's card says what would happen. Nothing black holds a foot."
 
@@ -155,8 +146,3 @@ fn epilogue(night: Night) -> Text {
 }
 
 fn prompt(text: Str) { ui.label(text, style: Style { bold: true }) }
-
-// The screen names the keys in capitals, so either case works.
-pub fn is_letter_pressed(letter: Char) -> Bool {
-  ui.is_pressed(:char(letter)) or ui.is_pressed(:char(letter.upper_ascii()))
-}

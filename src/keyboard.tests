@@ -1,8 +1,7 @@
-// What each key does, and what does nothing.
+// What each key does, and which do nothing.
 import server/scenarios
 import ./machine { Screen, on_a_machine, press, saved_bytes, screen_of, start_at }
 import ./player { Player, read_message }
-import ./playthrough { Command }
 import ./walks { with_arrows }
 
 // README.md's table of keys, by what a terminal may send for each.

@@ -2,17 +2,11 @@
 import colors { ColorSupport }
 import extra/tui { Color, Frame, Style }
 import ./grid { Point }
+import ./keyboard { key_for }
 import ./playthrough { Playthrough }
 import ./pose { Leg, Pose }
 import ./scenery { cell_at, cell_height, cell_width, glyph_at, spot_of }
 import ./town { Town }
-
-pub table key_of(leg: Leg) -> Char {
-  :north_west => 'Q'
-  :north_east => 'W'
-  :south_west => 'A'
-  :south_east => 'S'
-}
 
 pub const good = Color.numbered(120)
 pub const bad = Color.numbered(203)
@@ -179,7 +173,8 @@ fn Scene.draw_cat(self, edit frame: Frame) {
 
 fn Scene.draw_foot(self, edit frame: Frame, leg: Leg, color: Color) {
   at = spot_of(@pose.foot(leg).cell).minus(@corner)
-  label = if @pose.lifted == some(leg) { "<{key_of(leg)}>" } else { "[{key_of(leg)}]" }
+  key = key_for(:leg(leg))
+  label = if @pose.lifted == some(leg) { "<{key}>" } else { "[{key}]" }
   frame.put(at.x - 1, at.y, label, Style { color: black, background: color, bold: true })
 }
 

@@ -3,6 +3,7 @@ import server/scenarios
 import ./fixtures { after }
 import ./grid { Direction }
 import ./main
+import ./player { letter_of }
 import ./playthrough { Command }
 import ./town { Ground }
 import ./walks { commands_for, walk, with_arrows }
@@ -72,7 +73,7 @@ fn paper_under(text: Str, commands: [Command]) -> Color {
 test "a foot on the map is green if it can be lifted, and red if that would tip the chair" {
   (shift, leg) = (Command.arrow(each(Direction.all)), each(Leg.all))
   falls = after([shift, :leg(leg)]).has_fallen()
-  expect paper_under("[{key_of(leg)}]", [shift]) == :numbered(if falls { 203 } else { 120 })
+  expect paper_under("[{letter_of(leg)}]", [shift]) == :numbered(if falls { 203 } else { 120 })
 }
 
 test "the weight is on the green patch while the chair stands, and off the red one when it falls" {

@@ -1,12 +1,13 @@
-// What the screen shows, and what each key does.
+// Lays out the screen, and passes each key to the game or to the box that's open.
 import colors { ColorSupport }
 import extra/term_ui as ui
-import extra/tui { Frame, Key, Style }
+import extra/tui { Frame, Style }
 import ./cards
-import ./dialogs { is_letter_pressed }
+import ./dialogs
 import ./game { Game }
+import ./keyboard { key_line }
 import ./night { night_minutes, time_after }
-import ./playthrough { Command, Playthrough }
+import ./playthrough { Playthrough }
 import ./scene
 import ./scenery { cell_height }
 import ./words
@@ -16,27 +17,6 @@ const min_rows = 24
 
 // The clock turns red when this many minutes are left.
 const last_minutes = 60
-
-const key_line = "QWAS legs  ←↑↓→ shift/aim  E lean  R hook  Z back  D diary  ? help  Esc quit"
-
-const letters: List<(Char, Command)> = [
-  ('q', :leg(:north_west)),
-  ('w', :leg(:north_east)),
-  ('a', :leg(:south_west)),
-  ('s', :leg(:south_east)),
-  ('e', :lean),
-  ('r', :hook),
-  ('z', :take_back),
-]
-
-const other_keys: List<(Key, Command)> = [
-  (:up, :arrow(:north)),
-  (:down, :arrow(:south)),
-  (:left, :arrow(:west)),
-  (:right, :arrow(:east)),
-  (:backspace, :take_back),
-  (:char(' '), :get_up),
-]
 
 type Dialog = help | carry_on | confirm_quit | diary
 
@@ -77,27 +57,15 @@ pub fn show(edit state: State, is_saved: Bool, palette: ColorSupport) {
         some(:keep_walking) => state.game.obey(:keep_walking)
         none => {}
       }
-      none => {
-        handle_keys(edit state.game)
-        if is_letter_pressed('d') { state.dialog = :diary }
-        if ui.is_pressed(:char('?')) { state.dialog = :help }
-        if ui.is_pressed(:escape) { state.dialog = :confirm_quit }
+      none => match keyboard.pressed_action() {
+        some(:obey(command)) => state.game.obey(command)
+        some(:open_diary) => state.dialog = :diary
+        some(:open_help) => state.dialog = :help
+        some(:ask_to_quit) => state.dialog = :confirm_quit
+        none => {}
       }
     }
   })
-}
-
-fn handle_keys(edit game: Game) {
-  for (letter, command) in letters {
-    if is_letter_pressed(letter) { game.obey(command) }
-  }
-
-  for (key, command) in other_keys {
-    if ui.is_pressed(key) { game.obey(command) }
-  }
-
-  // Some terminals send Ctrl-H for Backspace.
-  if ui.is_pressed(:char('h'), mods: :ctrl) { game.obey(:take_back) }
 }
 
 fn show_night(game: Game, is_saved: Bool, palette: ColorSupport, rows: Size) {

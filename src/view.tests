@@ -4,6 +4,7 @@ import ./cards { expect_no_surprises }
 import ./hints { follow_advice }
 import ./planner
 import ./player { Player, letter_of, read_card, words_in }
+import ./playthrough { Command }
 import ./pose { Leg }
 import ./walks { commands_for, walk, with_arrows }
 

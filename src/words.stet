@@ -2,10 +2,10 @@
 import ./chair { Chair, Refusal }
 import ./diary { Diary }
 import ./gait
+import ./keyboard { key_for }
 import ./night { Night, fall_minutes }
 import ./playthrough { Notice, Playthrough }
 import ./pose { Leg }
-import ./scene { key_of }
 import ./town { Town }
 
 pub type Tone = calm | glad | worried
@@ -26,15 +26,16 @@ pub fn message(playthrough: Playthrough) -> (Text, Tone) {
 
 fn about_lifted_foot(chair: Chair, town: Town, leg: Leg) -> (Text, Tone) {
   ground = town.ground(chair.pose.foot(leg).cell).title
+  key = key_for(:leg(leg))
   match gait.prospects(chair, town, leg) {
     :nowhere =>
       ("This foot has nowhere safe to stand. Z puts it back, and takes no time.", :worried)
     :only_here => (
-      "The foot is over {ground}, its only safe foothold. {key_of(leg)} places it, and Z puts it back.",
+      "The foot is over {ground}, its only safe foothold. {key} places it, and Z puts it back.",
       :calm,
     )
     :elsewhere => (
-      "The foot is over {ground}. The arrows aim it at another ○, {key_of(leg)} places it, and Z puts it back.",
+      "The foot is over {ground}. The arrows aim it at another ○, {key} places it, and Z puts it back.",
       :calm,
     )
   }
@@ -60,7 +61,7 @@ fn about_refusal(reason: Refusal) -> Text {
   match reason {
     :leg_is_up => "Place the lifted leg first, or press Z to put it back."
     :no_leg_is_up => "Lift a leg first."
-    :out_of_reach(leg) => "Leg {key_of(leg)} can't reach that way any further."
+    :out_of_reach(leg) => "Leg {key_for(:leg(leg))} can't reach that way any further."
     :too_steep => "That's too far above or below the other feet."
     :no_foothold(ground) => "A foot can't stand on {ground.title}."
     :foothold_is_taken => "Another foot is already there."
