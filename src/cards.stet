@@ -7,7 +7,7 @@ import ./grid { Point }
 import ./keyboard { key_for }
 import ./playthrough { Command, Playthrough }
 import ./pose { Leg }
-import ./scene { bad, fur, good }
+import ./theme { bad, fur, good }
 
 const card_width = 13
 const card_height = 7

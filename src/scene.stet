@@ -6,15 +6,8 @@ import ./keyboard { key_for }
 import ./playthrough { Playthrough }
 import ./pose { Leg, Pose }
 import ./scenery { cell_at, cell_height, cell_width, glyph_at, spot_of }
+import ./theme { Patch, bad, black, fur, good, raised, wood }
 import ./town { Town }
-
-pub const good = Color.numbered(120)
-pub const bad = Color.numbered(203)
-pub const raised = Color.numbered(228)
-pub const fur = Color.numbered(214)
-const wood = Color.numbered(180)
-const black = Color.numbered(16)
-const bright_green = Color.numbered(10)
 
 const seat_outline = ["╭─────────╮", "│         │", "│         │", "│         │", "╰─────────╯"]
 
@@ -81,18 +74,13 @@ fn Scene.draw_ground(self, edit frame: Frame) {
   }
 }
 
-// Footholds stay lighter than holes inside the supported patch too.
 fn Scene.paper_at(self, spot: Point) -> Color {
-  if not @is_supported(spot) { return glyph_at(@town, spot, @palette).paper }
-  holds_foot = @town.ground(cell_at(spot)).holds_foot
-  if @has_fallen {
-    :numbered(if holds_foot { 160 } else { 124 })
-  } else if @palette is :ansi16 {
-    // The nearest of these to the usual green is cyan.
-    if holds_foot { bright_green } else { :green }
-  } else {
-    :numbered(if holds_foot { 29 } else { 22 })
-  }
+  @patch_at(spot)?.paper else glyph_at(@town, spot, @palette).paper
+}
+
+fn Scene.patch_at(self, spot: Point) -> Patch? {
+  if not @is_supported(spot) { return none }
+  theme.patch_over(@town.ground(cell_at(spot)).holds_foot, @has_fallen, @palette)
 }
 
 // A row is half a cell, and so is every second column. A column in between needs both neighbors.
@@ -113,9 +101,8 @@ fn Scene.put(self, edit frame: Frame, start: Point, text: Str, color: Color) {
   }
 }
 
-// A small, pale mark would be lost on bright green.
 fn Scene.put_mark(self, edit frame: Frame, spot: Point, mark: Str, color: Color) {
-  @put(edit frame, spot, mark, if @paper_at(spot) == bright_green { black } else { color })
+  @put(edit frame, spot, mark, @patch_at(spot)?.mark_ink else color)
 }
 
 fn Scene.beside_seat(self, x: Int, y: Int) -> Point { spot_of(@pose.seat).plus(Point { x, y }) }
@@ -128,7 +115,7 @@ fn Scene.draw_brace(self, edit frame: Frame) {
   for cell in @pose.braced_cells() {
     toward = cell.minus(@pose.seat)
     start = @beside_seat(toward.x.clamp(-1, 1) * 4, toward.y.clamp(-1, 1) * 2)
-    @draw_line(edit frame, start, spot_of(cell), :numbered(117))
+    @draw_line(edit frame, start, spot_of(cell), theme.brace)
   }
 }
 
@@ -180,5 +167,5 @@ fn Scene.draw_foot(self, edit frame: Frame, leg: Leg, color: Color) {
 
 fn Scene.draw_weight(self, edit frame: Frame) {
   weight = @pose.weight()
-  @put_mark(edit frame, Point { x: weight.x * 2, y: weight.y }, "◆", :numbered(231))
+  @put_mark(edit frame, Point { x: weight.x * 2, y: weight.y }, "◆", theme.weight)
 }

@@ -10,6 +10,7 @@ import ./night { night_minutes, time_after }
 import ./playthrough { Playthrough }
 import ./scene
 import ./scenery { cell_height }
+import ./theme { Tone }
 import ./words
 
 const min_columns = 80
@@ -41,7 +42,7 @@ pub fn show(edit state: State, is_saved: Bool, palette: ColorSupport) {
     // No leg can be lifted unless its forecast is on the screen.
     if columns < min_columns or rows < min_rows {
       ui.text("The chair needs a terminal of {min_columns} by {min_rows}. Ctrl-C quits.")
-      if not is_saved { ui.text("The walk isn't saved.", style: style_for(:worried)) }
+      if not is_saved { ui.text("The walk isn't saved.", style: Tone.worried.style) }
       return
     }
 
@@ -81,14 +82,8 @@ fn show_night(game: Game, is_saved: Bool, palette: ColorSupport, rows: Size) {
   })
 
   (text, tone) = words.message(playthrough)
-  ui.column(height: :fixed(2), () => ui.text(text, style: style_for(tone)))
+  ui.column(height: :fixed(2), () => ui.text(text, style: tone.style))
   ui.label(key_line, style: Style { dim: true })
-}
-
-table style_for(tone: words.Tone) -> Style {
-  :calm    => Style {}
-  :glad    => Style { color: :green, bold: true }
-  :worried => Style { color: :red, bold: true }
 }
 
 fn header(game: Game, is_saved: Bool) {
@@ -99,15 +94,15 @@ fn header(game: Game, is_saved: Bool) {
     ui.label(night.town.street_at(night.chair.pose.seat.x).name)
     ui.spacer()
     if not is_saved {
-      ui.label("not saved", style: style_for(:worried))
+      ui.label("not saved", style: Tone.worried.style)
     } else if not night.is_over() {
       (pace, tone) = words.pace(night, game.diary)
-      ui.label(pace, style: style_for(tone))
+      ui.label(pace, style: tone.style)
     }
 
     ui.label(time_after(night.minutes), style: Style {
       bold: true,
-      color: if is_urgent { :red } else { :usual },
+      color: if is_urgent { theme.urgent_clock } else { :usual },
     })
 
     ui.label("opens at {time_after(night_minutes)}", style: Style { dim: true })
@@ -124,7 +119,7 @@ fn draw_route(edit frame: Frame, playthrough: Playthrough) {
   walked = (playthrough.night.chair.pose.seat.x - town.home().x).clamp(0, sea.x - town.home().x)
   marker = if playthrough.night.has_seen_sea { "‹h" } else { "h›" }
   frame.put(start + walked * (length - 2) / (sea.x - town.home().x), 0, marker, Style {
-    color: :yellow,
+    color: theme.route_marker,
     bold: true,
   })
 }
@@ -134,5 +129,8 @@ fn side_panel(playthrough: Playthrough) {
   ui.label(" o cat now   @ cat next", style: Style { dim: true })
   ui.label(" ◆ must stay on the green", style: Style { dim: true })
   ui.label("")
-  ui.label(" {words.brace_status(playthrough)}", style: Style { color: :cyan, bold: true })
+  ui.label(" {words.brace_status(playthrough)}", style: Style {
+    color: theme.brace_status,
+    bold: true,
+  })
 }

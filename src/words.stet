@@ -6,9 +6,8 @@ import ./keyboard { key_for }
 import ./night { Night, fall_minutes }
 import ./playthrough { Notice, Playthrough }
 import ./pose { Leg }
+import ./theme { Tone }
 import ./town { Town }
-
-pub type Tone = calm | glad | worried
 
 pub fn message(playthrough: Playthrough) -> (Text, Tone) {
   if playthrough.night.is_over() { return ("", :calm) }
