@@ -1,5 +1,3 @@
-// The two lines above the map.
-import ./night { night_minutes }
 import ./player { Player }
 import ./walks { walk, with_arrows }
 

@@ -1,12 +1,12 @@
 // Lays out the screen, and passes each key to the game or to the box that's open.
 import colors { ColorSupport }
 import extra/term_ui as ui
-import extra/tui { Frame, Style }
+import extra/tui { Style }
 import ./cards
 import ./dialogs
 import ./game { Game }
+import ./header
 import ./keyboard { key_line }
-import ./night { night_minutes, time_after }
 import ./playthrough { Playthrough }
 import ./scene
 import ./scenery { cell_height }
@@ -15,9 +15,6 @@ import ./words
 
 const min_columns = 80
 const min_rows = 24
-
-// The clock turns red when this many minutes are left.
-const last_minutes = 60
 
 type Dialog = help | carry_on | confirm_quit | diary
 
@@ -71,8 +68,7 @@ pub fn show(edit state: State, is_saved: Bool, palette: ColorSupport) {
 
 fn show_night(game: Game, is_saved: Bool, palette: ColorSupport, rows: Size) {
   playthrough = game.playthrough
-  header(game, is_saved)
-  ui.canvas(height: :fixed(1), (edit frame) => draw_route(edit frame, playthrough))
+  header.show(game, is_saved)
 
   // The two rows above the map and the three below it keep their size.
   map_rows = min(rows - 5, playthrough.night.town.depth() * cell_height)
@@ -86,51 +82,22 @@ fn show_night(game: Game, is_saved: Bool, palette: ColorSupport, rows: Size) {
   ui.label(key_line, style: Style { dim: true })
 }
 
-fn header(game: Game, is_saved: Bool) {
-  night = game.playthrough.night
-  is_urgent = night.minutes >= night_minutes - last_minutes
-  ui.row(gap: 2, () => {
-    ui.label("A Chair Steps Out", style: Style { bold: true })
-    ui.label(night.town.street_at(night.chair.pose.seat.x).name)
-    ui.spacer()
-    if not is_saved {
-      ui.label("not saved", style: Tone.worried.style)
-    } else if not night.is_over() {
-      (pace, tone) = words.pace(night, game.diary)
-      ui.label(pace, style: tone.style)
-    }
-
-    ui.label(time_after(night.minutes), style: Style {
-      bold: true,
-      color: if is_urgent { theme.urgent_clock } else { :usual },
-    })
-
-    ui.label("opens at {time_after(night_minutes)}", style: Style { dim: true })
-  })
-}
-
-// Draws the way from the table to the sea as a line, with the chair on it.
-fn draw_route(edit frame: Frame, playthrough: Playthrough) {
-  town = playthrough.night.town
-  sea = town.cells_of(:surf).first() else panic("the town has no sea")
-  (start, length) = ("table ".size, frame.columns - "table ".size - " sea".size)
-  frame.put(0, 0, "table {"┄".repeat(max(length, 0))} sea", Style { dim: true })
-
-  walked = (playthrough.night.chair.pose.seat.x - town.home().x).clamp(0, sea.x - town.home().x)
-  marker = if playthrough.night.has_seen_sea { "‹h" } else { "h›" }
-  frame.put(start + walked * (length - 2) / (sea.x - town.home().x), 0, marker, Style {
-    color: theme.route_marker,
-    bold: true,
-  })
-}
-
 fn side_panel(playthrough: Playthrough) {
   ui.canvas(height: :fixed(cards.height), (edit frame) => cards.draw(edit frame, playthrough))
   ui.label(" o cat now   @ cat next", style: Style { dim: true })
   ui.label(" ◆ must stay on the green", style: Style { dim: true })
   ui.label("")
-  ui.label(" {words.brace_status(playthrough)}", style: Style {
-    color: theme.brace_status,
-    bold: true,
-  })
+  ui.label(" {brace_status(playthrough)}", style: Style { color: theme.brace_status, bold: true })
+}
+
+// Says what the chair is braced on, or what it could be.
+fn brace_status(playthrough: Playthrough) -> Str {
+  (town, pose) = (playthrough.night.town, playthrough.night.chair.pose)
+  match pose.brace {
+    some(:lean(_)) => "Leaning on the wall"
+    some(:hook(_)) => "Hooked on the railing"
+    none if pose.nearest_railing(town) is not none => "R hooks the railing"
+    none if pose.wall_beside(town) is not none => "E leans on the wall"
+    none => ""
+  }
 }

@@ -2,6 +2,7 @@
 import random
 import ./cards { expect_no_surprises }
 import ./hints { follow_advice }
+import ./night { time_after }
 import ./planner
 import ./player { Player, letter_of, read_card, words_in }
 import ./playthrough { Command }

@@ -1,9 +1,8 @@
 // What the game says under the map.
 import ./chair { Chair, Refusal }
-import ./diary { Diary }
 import ./gait
 import ./keyboard { key_for }
-import ./night { Night, fall_minutes }
+import ./night { fall_minutes }
 import ./playthrough { Notice, Playthrough }
 import ./pose { Leg }
 import ./theme { Tone }
@@ -69,24 +68,4 @@ fn about_refusal(reason: Refusal) -> Text {
     :no_railing => "There's no railing within reach."
     :would_tip => "The chair thinks better of it: that would tip it over."
   }
-}
-
-// Says what the chair is braced on, or what it could be.
-pub fn brace_status(playthrough: Playthrough) -> Str {
-  (town, pose) = (playthrough.night.town, playthrough.night.chair.pose)
-  match pose.brace {
-    some(:lean(_)) => "Leaning on the wall"
-    some(:hook(_)) => "Hooked on the railing"
-    none if pose.nearest_railing(town) is not none => "R hooks the railing"
-    none if pose.wall_beside(town) is not none => "E leans on the wall"
-    none => ""
-  }
-}
-
-pub fn pace(night: Night, diary: Diary) -> (Text, Tone) {
-  if night.is_late_walk { return ("late", :worried) }
-
-  behind = diary.minutes_behind(night)
-  if behind > 0 { return ("{behind} min behind", :worried) }
-  (if behind < 0 { "{-behind} min ahead" } else { "on pace" }, :calm)
 }

@@ -1,4 +1,3 @@
-// The message under the map.
 import extra/tui
 import ./grid { Direction }
 import ./planner
