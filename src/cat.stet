@@ -1,5 +1,6 @@
 // The cat sleeps on one of the seat's nine cells, and slides downhill.
 import ./grid { Point }
+import ./rulebook { slides_along }
 
 // The cat's place, from the middle of the seat. Its range keeps the cat on the seat.
 pub type Across = Int where -1 <= it <= 1
@@ -27,17 +28,6 @@ pub fn Cat.slid(self, tilt: Tilt) -> Cat {
 
 // The rim of the seat stops the cat.
 fn downhill(from: Across, rise: Int) -> Across { (from - rise.sign()).clamp(-1, 1) }
-
-pub spec fn slides_along(from: Int, rise: Int, to: Int) -> Bool {
-  to
-    == if rise < 0 and from < 1 {
-      from + 1
-    } else if rise > 0 and from > -1 {
-      from - 1
-    } else {
-      from
-    }
-}
 
 spec fn altitude(cat: Cat, tilt: Tilt) -> Int { cat.x * tilt.east + cat.y * tilt.south }
 

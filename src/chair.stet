@@ -1,10 +1,10 @@
 // The chair, and the moves that it can make.
 import ./grid { Direction, Point }
-import ./pose {
-  Foot, Leg, Pose, cat_slid, has_footing, has_real_brace, is_balanced, is_in_the_open, is_untangled,
-  is_within_reach,
+import ./pose { Foot, Leg, Pose }
+import ./rulebook {
+  cat_slid, has_footing, has_real_brace, is_allowed, is_balanced, is_in_the_open, is_untangled,
+  is_within_reach, leads_to, swing_keeps_balance,
 }
-import ./rulebook { is_allowed, leads_to, swing_keeps_balance }
 import ./town { Ground, Town }
 
 pub type Chair { pub readonly pose: Pose }

@@ -1,8 +1,8 @@
 // One night out: the clock, the way to the sea and back, and what a fall costs.
 import ./chair { Chair, Move, Outcome }
 import ./landmarks
-import ./pose { Leg, Pose, has_footing, has_real_brace, is_in_the_open }
-import ./rulebook { has_free_leg }
+import ./pose { Leg, Pose }
+import ./rulebook { has_footing, has_free_leg, has_real_brace, is_in_the_open }
 import ./town { Town }
 
 // Minutes from midnight to closing time, and from then to opening time.

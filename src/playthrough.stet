@@ -193,7 +193,11 @@ pub proof fn late_walk_changes_no_move(on_time: Playthrough, late: Playthrough, 
 }
 
 fn Playthrough.press_leg(edit self, leg: Leg) {
-  proved require not @night.is_over()
+  proved require not @night.is_over() and @notice is none
+
+  // This is a step toward the claim of `obey`, whose proof would otherwise need a long search.
+  spec pressed = (old self).move_for(leg)
+  claim comes_true(old self, pressed, (old @night).forecast(pressed), self)
 
   move = @move_for(leg)
   @play(move)
