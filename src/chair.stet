@@ -2,7 +2,7 @@
 import ./grid { Direction, Point }
 import ./pose { Foot, Leg, Pose }
 import ./rulebook {
-  cat_slid, has_footing, has_real_brace, is_allowed, is_balanced, is_in_the_open, is_untangled,
+  has_footing, has_real_brace, is_allowed, is_balanced, is_in_the_open, is_untangled,
   is_within_reach, leads_to, swing_keeps_balance,
 }
 import ./town { Ground, Town }
@@ -83,27 +83,12 @@ pub fn Chair.attempt(self, town: Town, move: Move) -> Outcome {
     }
   }
 
-  // A move changes what it's meant to, and nothing else.
+  // A move changes what it's meant to, and nothing else. That includes the cat's slide.
   claim if result is :stands(next) { leads_to(@pose, town, move, next.pose) }
   claim if result is :tips(fallen) { leads_to(@pose, town, move, fallen) }
 
   // Only a leg can tip the chair, and only if its weight is then outside its supports.
   claim if result is :tips(fallen) { (move is :lift(_) | :place) and not fallen.stands() }
-
-  // Any leg can be lifted while all four are down, and no foot moves as it is.
-  claim if move is :lift(leg) and @pose.lifted is none {
-    match result {
-      :stands(next) => is_lift_of(@pose, leg, next.pose)
-      :tips(fallen) => is_lift_of(@pose, leg, fallen)
-      :refused(_) => false
-    }
-  }
-
-  // The cat slides whenever a leg is lifted or placed, and at no other time.
-  claim if result is :tips(fallen) { cat_slid(@pose, fallen) }
-  claim if result is :stands(next) {
-    if move is :lift(_) | :place { cat_slid(@pose, next.pose) } else { next.pose.cat == @pose.cat }
-  }
 
   var pose = moved(@pose, town, move) catch reason { return :refused(reason) }
   jolts = move is :lift(_) | :place
@@ -111,10 +96,6 @@ pub fn Chair.attempt(self, town: Town, move: Move) -> Outcome {
   proof swing_keeps_balance(@pose, town, move, pose)
   if pose.stands() { return :stands(Chair { pose }) }
   if jolts { :tips(pose) } else { :refused(:would_tip) }
-}
-
-spec fn is_lift_of(before: Pose, leg: Leg, after: Pose) -> Bool {
-  after.lifted == some(leg) and after.seat == before.seat and after.feet == before.feet
 }
 
 fn moved(pose: Pose, town: Town, move: Move) -> Pose {

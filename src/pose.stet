@@ -144,8 +144,10 @@ pub fn Pose.holds(self, weight: Point) -> Bool {
 }
 
 pub fn Pose.stands(self) -> Bool {
-  claim result == not any heading: Heading { is_overhanging(self, @supports(), heading) }
-  claim result == is_balanced(self)
+  claim result == is_balanced(self) by {
+    // The proof needs this step, which gets from the list of supports to the rule.
+    prove result == not any heading: Heading { is_overhanging(self, @supports(), heading) }
+  }
 
   @holds(@weight())
 }

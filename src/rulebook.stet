@@ -7,19 +7,19 @@ import ./grid { Direction, Point }
 import ./pose { Brace, Foot, Leg, Pose }
 import ./town { Town }
 
-// The rule of balance, in plain numbers. In this direction, the point halfway between the seat and
-// the cat is further out than every support.
-pub spec fn is_overhanging(pose: Pose, supports: [Point], heading: Heading) -> Bool {
-  every cell in supports { lead(pose, cell, heading) > 0 }
-}
-
-// The same rule with no code in it, so that a claim can ask it of a pose that's never built.
+// The rule of balance, in plain numbers: there's no direction in which the point halfway between
+// the seat and the cat is further out than every support.
 pub spec fn is_balanced(pose: Pose) -> Bool {
   not any heading: Heading {
     every cell: Point {
       if is_support(pose, cell) { lead(pose, cell, heading) > 0 }
     }
   }
+}
+
+// This is only for a step in the proof of `Pose.stands`, which has its supports in a list.
+pub spec fn is_overhanging(pose: Pose, supports: [Point], heading: Heading) -> Bool {
+  every cell in supports { lead(pose, cell, heading) > 0 }
 }
 
 spec fn lead(pose: Pose, cell: Point, heading: Heading) -> Int {
@@ -41,7 +41,7 @@ pub spec fn is_support(pose: Pose, cell: Point) -> Bool {
 }
 
 // The rule of the cat, in plain numbers: `after` has it one cell nearer to each lower side.
-pub spec fn cat_slid(before: Pose, after: Pose) -> Bool {
+spec fn cat_slid(before: Pose, after: Pose) -> Bool {
   slides_along(
     before.cat.x,
     side_height(after, :north_east, :south_east) - side_height(after, :north_west, :south_west),
