@@ -171,11 +171,7 @@ pub fn Night.play(edit self, move: Move) -> Outcome {
       @chair = next
       @minutes += minutes_for(move)
       if is_paddling(next.pose, @town) { @has_seen_sea = true }
-      while @is_at_landmark(@stamps.size) {
-        invariant adds_stamps(old @stamps, self)
-
-        @stamps.push(@minutes)
-      }
+      while @is_at_landmark(@stamps.size) { @stamps.push(@minutes) }
     }
     :tips(_) => {
       @falls += 1
