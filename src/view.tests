@@ -1,10 +1,11 @@
 // The screen as a whole. Each of its parts has a file of its own, and player.tests has the helpers.
 import random
 import ./cards { expect_no_surprises }
+import ./fixtures { game_after }
 import ./hints { follow_advice }
 import ./night { time_after }
 import ./planner
-import ./player { Player, letter_of, read_card, words_in }
+import ./player { Player, letter_of, read_card, read_message, words_in }
 import ./playthrough { Command }
 import ./pose { Leg }
 import ./walks { commands_for, walk, with_arrows }
@@ -18,6 +19,17 @@ test "the first screen has the clock, the street and what to do" {
   screen = Player.new().press("")
   expect screen.contains("23:00  opens at 07:00") and screen.contains("The Cafe Terrace")
   expect screen.contains("again to place it.") and screen.contains(key_line)
+}
+
+test "README.md's first step goes as it says" {
+  var player = Player.starting(game_after(""))
+  start = player.press(" ")
+  expect start.contains("23:00  opens")
+    and Leg.all.all(leg => read_card(start, leg).verdict == "TIPS")
+  expect read_card(player.press(with_arrows(">")), :north_west).verdict == "holds"
+  expect read_message(player.press("q"))
+    == "The foot is over paving. The arrows aim it at another ○, Q places it, and Z puts it back."
+  expect player.press("q").contains("23:01  opens")
 }
 
 test "the side panel's last line says what the chair is braced on, or could be" {
