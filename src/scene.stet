@@ -69,7 +69,8 @@ fn Scene.draw_ground(self, edit frame: Frame) {
     for x in 0..frame.columns {
       spot = @corner.plus(Point { x, y })
       glyph = glyph_at(@town, spot, @palette)
-      frame.put(x, y, "{glyph.char}", Style { color: glyph.ink, background: @paper_at(spot) })
+      paper = @patch_at(spot)?.paper else glyph.paper
+      frame.put(x, y, "{glyph.char}", Style { color: glyph.ink, background: paper })
     }
   }
 }
