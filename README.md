@@ -70,8 +70,8 @@ The compiler proves these rules for any town and any commands.
 
 - The chair stands exactly when the combined weight is within its supports, which are the feet that are
   down and any wall or railing that it really holds. It's never left in a pose that doesn't stand.
-- No leg stretches beyond its reach, every foot that's down has a foothold to itself, and no part of the
-  chair is in a wall, in a railing or out of town.
+- No leg stretches beyond its reach, every foot that's down has a foothold to itself, and neither the seat
+  nor a foot is ever in a wall, in a railing or out of town.
 - The cat stays on the seat. It slides toward each lower side when a leg is lifted or placed, and only then.
 - Each move does what its forecast says, and changes nothing else. A move that the rules allow is refused
   only if it's a shift, a lean or a hook that would tip the chair.
@@ -83,7 +83,8 @@ The compiler proves these rules for any town and any commands.
 - K only lifts the deadline of a night that has just been lost, and each move then goes as it would have
   before 07:00.
 - Each landmark is stamped with the clock after the move that reaches it in its turn.
-- The diary counts a night once. Its best is a night that can really be won, and never gets worse.
+- The diary counts a night once, when it first ends or is given up after some time has passed. Its best is
+  a night that can really be won, and never gets worse.
 - What the game sets aside to save gives back its diary and any unfinished night. Whatever the file holds,
   the game only starts from a night that could have been played.
 
